@@ -1,0 +1,114 @@
+// Linear equations, and the arithmetic that a student does on them. Each operation fails rather
+// than produce a number that the teacher wouldn't want to see.
+
+pub type Positive = Int where it >= 1, "must be at least 1"
+
+pub data Limits { max_number: Positive, max_denominator: Positive }
+
+// Why a working is discarded.
+pub type Ugliness =
+  | over_limit      // A number or a denominator is too large.
+  | stray_fraction  // A fraction would appear that isn't a value in the answer.
+
+pub data Fraction { numerator: Int, denominator: Positive = 1 }
+
+pub fn Fraction.is_whole(self) -> Bool { @denominator == 1 }
+
+// There's one coefficient for each unknown. The constant is a fraction only once the equation has
+// been solved for its unknown.
+pub data Equation { coefficients: List<Int>, constant: Fraction }
+
+pub fn Equation.new(take coefficients: List<Int>, constant: Int) -> Equation {
+  Equation { coefficients, constant: Fraction { numerator: constant } }
+}
+
+// Returns the position of the first unknown that the equation has.
+pub fn Equation.leading_unknown(self) -> Int? { @coefficients.find_where(n => n != 0) }
+
+pub fn Equation.unknown_count(self) -> Int { @coefficients.count(n => n != 0) }
+
+// Tests for an equation such as 0 = 3.
+pub fn Equation.is_contradiction(self) -> Bool {
+  @unknown_count() == 0 and @constant.numerator != 0
+}
+
+pub spec fn is_small(number: Int, limits: Limits) -> Bool {
+  -limits.max_number <= number <= limits.max_number
+}
+
+pub spec fn is_kind(equation: Equation, limits: Limits) -> Bool {
+  equation.coefficients.all(n => is_small(n, limits))
+    and is_small(equation.constant.numerator, limits)
+    and is_small(equation.constant.denominator, limits)
+    and equation.constant.denominator <= limits.max_denominator
+}
+
+// This takes an i128 so that a product or a difference of any two Ints can be tested.
+pub fn Limits.admit(self, number: i128) -> Int {
+  claim succeeds == is_small(number, self)
+  claim if succeeds { result == number }
+
+  if number < -@max_number or number > @max_number { fail Ugliness.over_limit }
+  Int(number)
+}
+
+pub fn Equation.check(self, limits: Limits) {
+  claim succeeds == is_kind(self, limits)
+
+  for coefficient in @coefficients { _ = limits.admit(coefficient) }
+  _ = limits.admit(@constant.numerator)
+  if limits.admit(@constant.denominator) > limits.max_denominator { fail Ugliness.over_limit }
+}
+
+// Divides where the quotient has to be whole.
+pub fn exact_quotient(dividend: Int, divisor: Int, limits: Limits) -> Int {
+  require divisor != 0
+  claim if succeeds { result * divisor == dividend and is_small(result, limits) }
+
+  if i128(dividend) % divisor != 0 { fail Ugliness.stray_fraction }
+  limits.admit(i128(dividend) / divisor)
+}
+
+// Multiplies both sides. The multiplier has to cancel any denominator.
+pub fn Equation.times(self, multiplier: Int, limits: Limits) -> Equation {
+  claim if succeeds { is_kind(result, limits) }
+
+  cancelled = exact_quotient(multiplier, @constant.denominator, limits)
+  var coefficients = List<Int>()
+  for coefficient in @coefficients {
+    coefficients.push(limits.admit(i128(coefficient) * multiplier))
+  }
+
+  Equation(coefficients, limits.admit(i128(@constant.numerator) * cancelled))
+}
+
+pub fn Equation.minus(self, other: Equation, limits: Limits) -> Equation {
+  require @coefficients.size == other.coefficients.size
+  require @constant.is_whole(), other.constant.is_whole()
+  claim if succeeds { is_kind(result, limits) }
+
+  var coefficients = List<Int>()
+  for at, coefficient in @coefficients {
+    coefficients.push(limits.admit(i128(coefficient) - other.coefficients[at]))
+  }
+
+  Equation(coefficients, limits.admit(i128(@constant.numerator) - other.constant.numerator))
+}
+
+// Divides both sides. Only the constant may become a fraction, and it's left in lowest terms.
+pub fn Equation.divided_by(self, divisor: Int, limits: Limits) -> Equation {
+  require divisor != 0, @constant.is_whole()
+  claim if succeeds { is_kind(result, limits) }
+
+  var coefficients = List<Int>()
+  for coefficient in @coefficients {
+    coefficients.push(exact_quotient(coefficient, divisor, limits))
+  }
+
+  // Giving the common factor the divisor's sign makes the denominator positive.
+  common = limits.admit(@constant.numerator).gcd(limits.admit(divisor)) * divisor.sign()
+  numerator = exact_quotient(@constant.numerator, common, limits)
+  denominator = exact_quotient(divisor, common, limits)
+  if denominator > limits.max_denominator { fail Ugliness.over_limit }
+  Equation { coefficients, constant: Fraction { numerator, denominator } }
+}
