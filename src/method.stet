@@ -1,0 +1,117 @@
+// The taught method: Gaussian elimination with back substitution, dividing last. It leaves no
+// choices, so a problem has exactly one worked key.
+import ./equations { Equation, Limits, exact_quotient, is_kind, is_small }
+
+// Takes `multiplier` times the row `source` away from the row `row`, to get rid of an unknown.
+pub data Subtraction {
+  unknown: Size,
+  row: Size,
+  source: Size,
+  multiplier: Int,
+  product: Equation,
+  difference: Equation,
+}
+
+pub type Step =
+  | swap(upper: Size, lower: Size, raised: Equation, lowered: Equation)
+  | eliminate(Subtraction)
+  | divide(row: Size, divisor: Int, quotient: Equation)
+  | substitute(Subtraction)
+
+pub spec fn is_kind_step(step: Step, limits: Limits) -> Bool {
+  match step {
+    :swap(_, _, raised, lowered) => is_kind(raised, limits) and is_kind(lowered, limits)
+    :divide(_, divisor, quotient) => is_small(divisor, limits) and is_kind(quotient, limits)
+    :eliminate(subtraction) | :substitute(subtraction) => is_small(subtraction.multiplier, limits)
+      and is_kind(subtraction.product, limits)
+      and is_kind(subtraction.difference, limits)
+  }
+}
+
+// A problem with its working. Only `solve` makes one.
+pub type Key {
+  pub readonly limits: Limits,
+  pub readonly problem: List<Equation>,
+  pub readonly steps: List<Step>,
+  pub readonly rows: List<Equation>,  // The equations as the steps have left them.
+}
+  // No number in a key is over the teacher's limits.
+  claim every equation in @problem { is_kind(equation, @limits) }
+  claim every step in @steps { is_kind_step(step, @limits) }
+  claim every equation in @rows { is_kind(equation, @limits) }
+
+// Works a problem as a student would, and fails with an Ugliness if the working gets ugly.
+pub fn solve(problem: [Equation], limits: Limits) -> Key {
+  require every equation in problem {
+    equation.coefficients.size == problem.size and equation.constant.is_whole()
+  }
+
+  claim if succeeds { result.problem == problem and result.limits == limits }
+
+  for equation in problem { equation.check(limits) }
+  var key = Key { limits, problem, steps: [], rows: problem }
+  key.eliminate()
+  if not key.has_contradiction() { key.substitute_back() }
+  key
+}
+
+pub fn Key.has_contradiction(self) -> Bool { @rows.any(row => row.is_contradiction()) }
+
+// Goes down the rows, clearing each unknown in turn from those below the first that has it. It
+// stops as soon as it meets a contradiction.
+fn Key.eliminate(edit self) {
+  if @has_contradiction() { return }
+  var top = 0
+  for unknown in 0..@rows.size {
+    // If none of the remaining rows has this unknown, it's free.
+    distance = @rows[top..].find_where(row => row.coefficients[unknown] != 0) else continue
+    if distance > 0 { @swap(top, top + distance) }
+    for row in top + 1..@rows.size {
+      if @rows[row].coefficients[unknown] == 0 { continue }
+      @subtract(:forward, unknown, row, top)
+      if @rows[row].is_contradiction() { return }
+    }
+
+    top += 1
+  }
+}
+
+// Goes back up, solving each row for its first unknown and clearing that from the rows above.
+fn Key.substitute_back(edit self) {
+  for source in reverse 0..@rows.size {
+    unknown = @rows[source].leading_unknown() else continue
+    leading = @rows[source].coefficients[unknown]
+    if leading != 1 { @divide(source, leading) }
+    for row in reverse 0..source {
+      if @rows[row].coefficients[unknown] != 0 { @subtract(:backward, unknown, row, source) }
+    }
+  }
+}
+
+fn Key.swap(edit self, upper: Size, lower: Size) {
+  @rows.swap(upper, lower)
+  @steps.push(:swap(upper, lower, @rows[upper], @rows[lower]))
+}
+
+type Direction = forward | backward
+
+fn Key.subtract(edit self, direction: Direction, unknown: Size, row: Size, source: Size) {
+  require row != source
+
+  pivot = @rows[source].coefficients[unknown]
+  multiplier = exact_quotient(@rows[row].coefficients[unknown], pivot, @limits)
+  product = @rows[source].times(multiplier, @limits)
+  difference = @rows[row].minus(product, @limits)
+  @rows[row] = difference
+  subtraction = Subtraction { unknown, row, source, multiplier, product, difference }
+  @steps.push(match direction {
+    :forward => :eliminate(subtraction)
+    :backward => :substitute(subtraction)
+  })
+}
+
+fn Key.divide(edit self, row: Size, divisor: Int) {
+  quotient = @rows[row].divided_by(@limits.admit(divisor), @limits)
+  @rows[row] = quotient
+  @steps.push(:divide(row, divisor, quotient))
+}
