@@ -1,5 +1,6 @@
 // Linear equations, and the arithmetic that a student does on them. Each operation fails rather
 // than produce a number that the teacher wouldn't want to see.
+part algebra
 
 pub type Positive = Int where it >= 1, "must be at least 1"
 
@@ -43,6 +44,25 @@ pub spec fn is_kind(equation: Equation, limits: Limits) -> Bool {
     and equation.constant.denominator <= limits.max_denominator
 }
 
+// A value for each unknown, as fractions over one denominator.
+pub data Point { numerators: List<Int>, denominator: Positive }
+
+// Adds up the first `count` terms at a point, leaving out the point's denominator.
+pub spec fn sum_of_terms(coefficients: [Int], point: Point, count: Int) -> Int {
+  if count <= 0 { return 0 }
+  term = (coefficients.get(count - 1) else 0) * (point.numerators.get(count - 1) else 0)
+  sum_of_terms(coefficients, point, count - 1) + term
+}
+
+pub spec fn left_side(equation: Equation, point: Point) -> Int {
+  sum_of_terms(equation.coefficients, point, equation.coefficients.size)
+}
+
+pub spec fn holds(equation: Equation, point: Point) -> Bool {
+  left_side(equation, point) * equation.constant.denominator
+    == equation.constant.numerator * point.denominator
+}
+
 // This takes an i128 so that a product or a difference of any two Ints can be tested.
 pub fn Limits.admit(self, number: i128) -> Int {
   claim succeeds == is_small(number, self)
@@ -72,6 +92,11 @@ pub fn exact_quotient(dividend: Int, divisor: Int, limits: Limits) -> Int {
 // Multiplies both sides. The multiplier has to cancel any denominator.
 pub fn Equation.times(self, multiplier: Int, limits: Limits) -> Equation {
   claim if succeeds { is_kind(result, limits) }
+  claim if succeeds {
+    every point: Point {
+      if holds(self, point) { holds(result, point) }
+    }
+  }
 
   cancelled = exact_quotient(multiplier, @constant.denominator, limits)
   var coefficients = List<Int>()
@@ -79,26 +104,51 @@ pub fn Equation.times(self, multiplier: Int, limits: Limits) -> Equation {
     coefficients.push(limits.admit(i128(coefficient) * multiplier))
   }
 
-  Equation(coefficients, limits.admit(i128(@constant.numerator) * cancelled))
+  product = Equation(coefficients, limits.admit(i128(@constant.numerator) * cancelled))
+  prove every point: Point {
+    left_side(product, point) == left_side(self, point) * multiplier
+  } by {
+    terms_scale(@coefficients, product.coefficients, multiplier, point, @coefficients.size)
+  }
+
+  product
 }
 
 pub fn Equation.minus(self, other: Equation, limits: Limits) -> Equation {
   require @coefficients.size == other.coefficients.size
   require @constant.is_whole(), other.constant.is_whole()
   claim if succeeds { is_kind(result, limits) }
+  claim if succeeds {
+    every point: Point {
+      if holds(other, point) { holds(result, point) == holds(self, point) }
+    }
+  }
 
   var coefficients = List<Int>()
   for at, coefficient in @coefficients {
     coefficients.push(limits.admit(i128(coefficient) - other.coefficients[at]))
   }
 
-  Equation(coefficients, limits.admit(i128(@constant.numerator) - other.constant.numerator))
+  constant = limits.admit(i128(@constant.numerator) - other.constant.numerator)
+  difference = Equation(coefficients, constant)
+  prove every point: Point {
+    left_side(difference, point) == left_side(self, point) - left_side(other, point)
+  } by {
+    terms_subtract(
+      @coefficients, other.coefficients, difference.coefficients, point, @coefficients.size,
+    )
+  }
+
+  difference
 }
 
 // Divides both sides. Only the constant may become a fraction, and it's left in lowest terms.
 pub fn Equation.divided_by(self, divisor: Int, limits: Limits) -> Equation {
   require divisor != 0, @constant.is_whole()
   claim if succeeds { is_kind(result, limits) }
+  claim if succeeds {
+    every point: Point { holds(result, point) == holds(self, point) }
+  }
 
   var coefficients = List<Int>()
   for coefficient in @coefficients {
@@ -110,5 +160,15 @@ pub fn Equation.divided_by(self, divisor: Int, limits: Limits) -> Equation {
   numerator = exact_quotient(@constant.numerator, common, limits)
   denominator = exact_quotient(divisor, common, limits)
   if denominator > limits.max_denominator { fail Ugliness.over_limit }
-  Equation { coefficients, constant: Fraction { numerator, denominator } }
+  quotient = Equation { coefficients, constant: Fraction { numerator, denominator } }
+  prove every point: Point { holds(quotient, point) == holds(self, point) } by {
+    terms_scale(quotient.coefficients, @coefficients, divisor, point, @coefficients.size)
+    spec left = left_side(quotient, point) * denominator
+    spec right = numerator * point.denominator
+    prove left_side(self, point) == left * common
+    prove @constant.numerator * point.denominator == right * common
+    factor_cancels(left, right, common)
+  }
+
+  quotient
 }

@@ -1,6 +1,6 @@
 // The taught method: Gaussian elimination with back substitution, dividing last. It leaves no
 // choices, so a problem has exactly one worked key.
-import ./equations { Equation, Limits, exact_quotient, is_kind, is_small }
+import ./equations { Equation, Limits, Point, exact_quotient, holds, is_kind, is_small }
 
 // Takes `multiplier` times the row `source` away from the row `row`, to get rid of an unknown.
 pub data Subtraction {
@@ -28,6 +28,10 @@ pub spec fn is_kind_step(step: Step, limits: Limits) -> Bool {
   }
 }
 
+pub spec fn all_hold(rows: [Equation], point: Point) -> Bool {
+  every i in 0..rows.size { holds(rows[i], point) }
+}
+
 // A problem with its working. Only `solve` makes one.
 pub type Key {
   pub readonly limits: Limits,
@@ -39,6 +43,8 @@ pub type Key {
   claim every equation in @problem { is_kind(equation, @limits) }
   claim every step in @steps { is_kind_step(step, @limits) }
   claim every equation in @rows { is_kind(equation, @limits) }
+  // The working neither loses a solution of the problem nor makes one up.
+  claim every point: Point { all_hold(@rows, point) == all_hold(@problem, point) }
 
 // Works a problem as a student would, and fails with an Ugliness if the working gets ugly.
 pub fn solve(problem: [Equation], limits: Limits) -> Key {
