@@ -1,0 +1,114 @@
+// What the teacher asks of a problem, and whether a worked key delivers it.
+import ./method { Key }
+
+pub type SystemSize = Int where it >= 2, "must be at least 2"
+
+pub data Lessons {
+  swaps: Size = 0,
+  free_variables: Size = 0,
+  fractions: Size = 0,
+  contradictions: Size = 0,
+}
+
+pub Lessons is Shown {
+  fn text(self) -> Text {
+    words = "+swap".repeat(@swaps)
+      + "+fraction".repeat(@fractions)
+      + "+free".repeat(@free_variables)
+      + "+contradiction".repeat(@contradictions)
+    words.strip_prefix("+") else "plain"
+  }
+}
+
+pub Lessons is FromText {
+  misfit = "must be plain, or any of swap, fraction, free and contradiction joined by +"
+
+  // Reads "plain", or lessons joined by plus signs, as in "swap+fraction".
+  fn read(text: Str) -> Lessons? {
+    var lessons = Lessons {}
+    if text == "plain" { return lessons }
+    for word in text.split('+') {
+      match word {
+        "swap" => lessons.swaps += 1
+        "free" => lessons.free_variables += 1
+        "fraction" => lessons.fractions += 1
+        "contradiction" => lessons.contradictions += 1
+        else => return none
+      }
+    }
+
+    lessons
+  }
+}
+
+// How many operations of each kind a working has.
+pub data Tally { swaps: Int, eliminations: Int, divisions: Int, substitutions: Int }
+
+pub fn Tally.total(self) -> Int { @swaps + @eliminations + @divisions + @substitutions }
+
+pub fn Tally.of(key: Key) -> Tally {
+  claim result.total() == key.steps.size
+
+  var tally = Tally { swaps: 0, eliminations: 0, divisions: 0, substitutions: 0 }
+  for step in key.steps {
+    match step {
+      :swap(_, _, _, _) => tally.swaps += 1
+      :eliminate(_) => tally.eliminations += 1
+      :divide(_, _, _) => tally.divisions += 1
+      :substitute(_) => tally.substitutions += 1
+    }
+  }
+
+  tally
+}
+
+// Returns the lessons that a student meets in this working.
+pub fn Lessons.of(key: Key) -> Lessons {
+  Lessons {
+    // Moving 0 = 0 out of the way teaches nothing, so that isn't a forced swap.
+    swaps: key.steps.count(step => step is :swap(_, _, _, lowered) and lowered.unknown_count() > 0),
+    free_variables: key.rows.count(row => row.unknown_count() == 0 and not row.is_contradiction()),
+    fractions: key.rows.count(row => not row.constant.is_whole()),
+    contradictions: key.rows.count(row => row.is_contradiction()),
+  }
+}
+
+// One place on the sheet: a size, and lessons that a system of that size can teach.
+pub type Exercise { pub readonly size: SystemSize, pub readonly lessons: Lessons }
+
+pub type Impossible = second_fraction | contradiction_with_answer | needs_size(Int)
+
+pub fn Exercise.new(size: SystemSize, lessons: Lessons) -> Exercise {
+  if lessons.fractions > 1 { fail Impossible.second_fraction }
+  answer_lessons = lessons.fractions + lessons.free_variables + lessons.contradictions
+  if lessons.contradictions > 0 and answer_lessons > 1 { fail Impossible.contradiction_with_answer }
+
+  // A free variable or a contradiction uses up a row, and swaps are among those that are left.
+  least_size = 1 + lessons.swaps + lessons.free_variables + lessons.contradictions
+  if size < least_size { fail Impossible.needs_size(least_size) }
+  Exercise { size, lessons }
+}
+
+// Returns how many equations still have an unknown once elimination is over.
+pub fn Exercise.rank(self) -> Int { @size - @lessons.free_variables - @lessons.contradictions }
+
+// Returns how many of those don't lead with 1. One is left at 1, unless the fraction needs it.
+pub fn Exercise.scaled_rows(self) -> Int { max(@rank() - 1, @lessons.fractions) }
+
+// Returns the operations that every problem for this exercise takes. No lucky zero saves a student
+// any, apart from the one that forces each swap.
+pub fn Exercise.tally(self) -> Tally {
+  rank = @rank()
+  pairs = rank * (rank - 1) / 2
+  has_answer = @lessons.contradictions == 0
+  Tally {
+    swaps: @lessons.swaps,
+    eliminations: pairs + rank * (@size - rank) - @lessons.swaps,
+    divisions: if has_answer { @scaled_rows() } else { 0 },
+    substitutions: if has_answer { pairs } else { 0 },
+  }
+}
+
+pub fn Exercise.is_met_by(self, key: Key) -> Bool {
+  key.problem.size == @size and Lessons.of(key) == @lessons and Tally.of(key) == @tally()
+}

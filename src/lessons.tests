@@ -1,0 +1,65 @@
+import ./method
+import ./samples { matrix, usual_limits }
+
+fn worked(rows: Text) -> Key { method.solve(matrix(rows), usual_limits) }
+fn lessons_in(rows: Text) -> Text { Lessons.of(worked(rows)).text() }
+
+fn exercise(size: SystemSize, lessons: Text) -> Exercise {
+  Exercise(size, Lessons.read(lessons) else panic("not lessons"))
+}
+
+test "lessons are read in any order, and may repeat" {
+  expect Lessons.read("plain") == Lessons {}
+  expect Lessons.read("free+swap+free") == Lessons { swaps: 1, free_variables: 2 }
+  expect Lessons.read(each("", "swap+", "swaps", "plain+swap")) is none
+}
+
+test lessons_in {
+  "1 1 3; 1 2 5"              => "plain"
+  "1 1 3; 2 4 10"             => "plain"
+  "1 1 1 6; 1 1 2 9; 1 2 1 8" => "swap"
+  "1 2 4; 1 4 7"              => "fraction"
+  "1 2 4; 2 4 8"              => "free"
+  "1 2 4; 2 4 9"              => "contradiction"
+  "0 2 3; 1 2 4"              => "swap+fraction"
+  "1 1 1 1; 2 2 2 2; 3 3 3 3" => "free+free"
+}
+
+test "moving 0 = 0 down isn't a forced swap" {
+  key = worked("1 1 1 6; 2 2 2 12; 1 2 3 8")
+  expect Lessons.of(key).text() == "free"
+  expect not exercise(3, each("free", "swap+free")).is_met_by(key)
+}
+
+test "lessons that no system of the size can teach are refused" {
+  expect exercise(3, "fraction+fraction") fails :second_fraction
+  expect exercise(
+    9,
+    "contradiction+{each("free", "fraction", "contradiction")}",
+  ) fails :contradiction_with_answer
+  expect exercise(2, each("swap+swap", "swap+free", "free+free")) fails :needs_size(3)
+  expect exercise(3, each("swap+swap", "swap+free", "free+free")) succeeds
+}
+
+fn operations(size: SystemSize, lessons: Text) -> (Int, Int, Int, Int) {
+  tally = exercise(size, lessons).tally()
+  (tally.swaps, tally.eliminations, tally.divisions, tally.substitutions)
+}
+
+test operations {
+  2, "plain"         => (0, 1, 1, 1)
+  2, "free"          => (0, 1, 0, 0)
+  2, "fraction+free" => (0, 1, 1, 0)
+  3, "plain"         => (0, 3, 2, 3)
+  3, "swap+fraction" => (1, 2, 2, 3)
+  3, "free"          => (0, 3, 1, 1)
+  3, "contradiction" => (0, 3, 0, 0)
+  4, "free+free"     => (0, 5, 1, 1)
+}
+
+test "a problem with the right lessons but less work doesn't meet the exercise" {
+  plain = exercise(2, "plain")
+  expect plain.is_met_by(worked("1 1 3; 2 4 10"))
+  expect not plain.is_met_by(worked("1 1 3; 1 2 5"))  // There's nothing to divide.
+  expect not plain.is_met_by(worked("1 2 4; 1 4 7"))  // It has a fraction.
+}
