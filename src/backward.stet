@@ -1,0 +1,115 @@
+// Builds a problem from its answer, by undoing the taught method one step at a time. What it builds
+// is only a proposal, which still has to be solved and judged.
+import random { Rng }
+import ./equations { Equation, Fraction, Limits, Positive }
+import ./lessons { Exercise }
+
+// How many multipliers to try for one step. Starting over at the first that doesn't fit would
+// almost never finish a large system.
+const draws_per_step = 4
+
+pub data Draft {
+  exercise: Exercise,
+  limits: Limits,
+  reach: Positive,  // The largest multiplier to draw. An answer may be twice this.
+}
+
+// Returns the rows that a working should end with.
+pub fn Draft.answer(self, edit rng: Rng) -> List<Equation> {
+  size = @exercise.size
+  rank = @exercise.rank()
+  var rows = List.filled(size, Equation(List.filled(size, 0), 0))
+  for at, edit row in rows[..rank] {
+    row.coefficients[at] = 1
+    for free in rank..size { row.coefficients[free] = nonzero(@reach, edit rng) }
+    row.constant.numerator = nonzero(@largest_value(), edit rng)
+  }
+
+  if @exercise.lessons.fractions > 0 { rows[rng.below(rank)].constant = @fraction(edit rng) }
+  if @exercise.lessons.contradictions > 0 {
+    rows[rank].constant.numerator = nonzero(@largest_value(), edit rng)
+  }
+
+  rows
+}
+
+// Fails with an Ugliness if the numbers outgrow the limits on the way.
+pub fn Draft.problem(self, take answer: List<Equation>, edit rng: Rng) -> List<Equation> {
+  var rows = answer
+  @undo_substitution(edit rows, edit rng)
+  @undo_elimination(edit rows, edit rng)
+  rows
+}
+
+pub fn allows_fraction(limits: Limits) -> Bool {
+  limits.max_denominator >= 2 and limits.max_number >= 2
+}
+
+fn Draft.largest_value(self) -> Int { min(2 * @reach, @limits.max_number) }
+
+fn Draft.fraction(self, edit rng: Rng) -> Fraction {
+  require allows_fraction(@limits)
+
+  denominator = rng.between(2, min(@largest_value(), @limits.max_denominator))
+  loop {
+    numerator = nonzero(@largest_value(), edit rng)
+    if numerator.gcd(denominator) == 1 { return Fraction { numerator, denominator } }
+  }
+}
+
+fn Draft.undo_substitution(self, edit rows: List<Equation>, edit rng: Rng) {
+  rank = @exercise.rank()
+  whole_rows = numbers(0, rank).filter(row => rows[row].constant.is_whole())
+  unscaled = rng.sample(whole_rows, rank - @exercise.scaled_rows())
+  for source in 0..rank {
+    for row in 0..source {
+      rows[row] = @plus_multiple(rows[row], rows[source], edit rng)
+    }
+
+    if unscaled.has(source) { continue }
+
+    // A leading 1 would leave nothing to divide.
+    leading = @multiplier_for(rows[source], edit rng)
+    rows[source] = rows[source].times(if leading == 1 { 2 } else { leading }, @limits)
+  }
+}
+
+fn Draft.undo_elimination(self, edit rows: List<Equation>, edit rng: Rng) {
+  rank = @exercise.rank()
+
+  // A swap teaches more when its zero only shows up in the working, so the first row is swapped
+  // only if there's no room for the swaps below it.
+  swaps = @exercise.lessons.swaps
+  first_swappable = if swaps < rank - 1 { 1 } else { 0 }
+  swapped = rng.sample(numbers(first_swappable, rank - 1), swaps)
+  for top in reverse 0..rank {
+    is_swapped = swapped.has(top)
+
+    // The row that's swapped to the top has to go on lacking this unknown.
+    first_mixed = if is_swapped { top + 2 } else { top + 1 }
+    for row in first_mixed..rows.size { rows[row] = @plus_multiple(rows[row], rows[top], edit rng) }
+    if is_swapped { rows.swap(top, top + 1) }
+  }
+}
+
+fn Draft.plus_multiple(self, row: Equation, source: Equation, edit rng: Rng) -> Equation {
+  for _ in 0..draws_per_step {
+    multiplier = @multiplier_for(source, edit rng)
+    return row.minus(source.times(-multiplier, @limits), @limits) catch :over_limit { continue }
+  }
+
+  fail equations.Ugliness.over_limit
+}
+
+// Draws a multiplier that makes the equation whole.
+fn Draft.multiplier_for(self, equation: Equation, edit rng: Rng) -> Int {
+  denominator = equation.constant.denominator
+  nonzero(@reach.ceil_div(denominator), edit rng) * denominator
+}
+
+fn nonzero(largest: Positive, edit rng: Rng) -> Int {
+  magnitude = rng.between(1, largest)
+  if rng.below(2) == 0 { magnitude } else { -magnitude }
+}
+
+fn numbers(from: Int, to: Int) -> List<Int> { List.filled_by(to - from, i => from + i) }

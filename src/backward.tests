@@ -1,0 +1,43 @@
+import ./lessons { Lessons }
+import ./method
+
+// These are so wide that no draft outgrows them.
+const roomy = Limits { max_number: 1_000_000, max_denominator: 6 }
+
+fn every_exercise(size: Int) -> List<Exercise> {
+  var exercises = List<Exercise>()
+  for swaps in 0..size {
+    for free_variables in 0..size {
+      for (fractions, contradictions) in [(0, 0), (1, 0), (0, 1)] {
+        lessons = Lessons { swaps, free_variables, fractions, contradictions }
+        exercises.push(Exercise(size, lessons) catch _ { continue })
+      }
+    }
+  }
+
+  exercises
+}
+
+test "solving a draft meets its exercise, and leads back to its answer" (seed: u32) {
+  var rng = random.new(seed)
+  for size in 2..=5 {
+    for exercise in every_exercise(size) {
+      draft = Draft { exercise, limits: roomy, reach: rng.between(1, 5) }
+      answer = draft.answer(edit rng)
+      key = method.solve(draft.problem(answer, edit rng), roomy)
+      expect exercise.is_met_by(key)
+      expect if key.has_contradiction() {
+        key.rows.last() == answer.last()
+      } else {
+        key.rows == answer
+      }
+    }
+  }
+}
+
+test "a swap doesn't show in the first equation if it can be hidden" (seed: u32) {
+  var rng = random.new(seed)
+  draft = Draft { exercise: Exercise(3, Lessons { swaps: 1 }), limits: roomy, reach: 4 }
+  problem = draft.problem(draft.answer(edit rng), edit rng)
+  expect problem[0].coefficients[0] != 0
+}
