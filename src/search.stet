@@ -1,0 +1,115 @@
+// Fills a set of sheets, by drafting problems and keeping those that pass every test.
+import random { Rng }
+import ./backward { Draft, allows_fraction }
+import ./duplicates { Fingerprint, fingerprint, lowest_terms }
+import ./equations { Equation, Limits, Positive }
+import ./lessons { Exercise }
+import ./method { Key }
+
+// Drafts start with multipliers up to this size, which gives varied problems that are easy to work.
+const usual_reach = 4
+const usual_tries = 100
+
+pub data Request {
+  exercises: List<Exercise>,  // one for each problem on a sheet
+  sheets: Positive,
+  limits: Limits,
+  seed: Int,
+  effort: Size = 50_000_000,  // roughly how much arithmetic to spend on one problem
+}
+
+pub data Sheet { keys: List<Key> }
+
+pub type Shortfall = no_room_for_fraction | gave_up(exercise: Exercise, full_sheets: Int)
+
+pub spec fn fits(key: Key, exercise: Exercise, limits: Limits) -> Bool {
+  key.limits == limits and exercise.is_met_by(key)
+}
+
+// The sheets are filled in order, so asking for more leaves the earlier ones as they were.
+pub fn make_sheets(request: Request) -> List<Sheet> {
+  spec exercises = request.exercises
+
+  // The set is complete, and each problem meets its exercise under the teacher's limits.
+  claim if succeeds { result.size == request.sheets }
+  claim if succeeds {
+    every sheet in result {
+      sheet.keys.size == exercises.size
+        and every i in 0..exercises.size { fits(sheet.keys[i], exercises[i], request.limits) }
+    }
+  }
+
+  // No student has more steps to work than another, on any problem.
+  claim if succeeds {
+    every a in result {
+      every b in result {
+        every i in 0..exercises.size { a.keys[i].steps.size == b.keys[i].steps.size }
+      }
+    }
+  }
+
+  needs_fraction = request.exercises.any(exercise => exercise.lessons.fractions > 0)
+  if needs_fraction and not allows_fraction(request.limits) { fail Shortfall.no_room_for_fraction }
+
+  var rng = random.new(request.seed), seen = Set<Fingerprint>(), sheets = List<Sheet>()
+  for _ in 0..request.sheets {
+    var keys = List<Key>()
+    for exercise in request.exercises {
+      key = find(exercise, request, seen, edit rng)
+        else fail Shortfall.gave_up(exercise, sheets.size)
+      seen.add(fingerprint(key.problem))
+      keys.push(key)
+    }
+
+    sheets.push(Sheet { keys })
+  }
+
+  sheets
+}
+
+fn find(exercise: Exercise, request: Request, seen: Set<Fingerprint>, edit rng: Rng) -> Key? {
+  claim if result is some(key) {
+    fits(key, exercise, request.limits) and not seen.has(fingerprint(key.problem))
+  }
+
+  limits = request.limits
+  for tried in 0..allowed_tries(exercise, request.effort) {
+    draft = Draft { exercise, limits, reach: reach_after(tried, limits, edit rng) }
+    problem = draft.problem(draft.answer(edit rng), edit rng) catch _ { continue }
+    if is_giveaway(problem, exercise) or seen.has(fingerprint(problem)) { continue }
+    key = method.solve(problem, limits) catch _ { continue }
+    if exercise.is_met_by(key) { return key }
+  }
+
+  none
+}
+
+// A try costs about the cube of the size, and a small one costs as much as a size of 4.
+fn allowed_tries(exercise: Exercise, effort: Size) -> Int {
+  size = max(exercise.size, 4)
+  effort / size / size / size
+}
+
+// If the usual reach keeps failing, the limits are tight or its problems are used up. So later
+// tries use smaller numbers, and gradually larger ones too.
+fn reach_after(tried: Size, limits: Limits, edit rng: Rng) -> Positive {
+  if tried < usual_tries { return min(usual_reach, limits.max_number) }
+  ceiling = rng.between(1, min(tried.isqrt(), limits.max_number))
+  rng.between(1, ceiling)
+}
+
+// Tests for a shortcut that shows before any working, and would make one sheet easier than the
+// rest. An exercise that can't be set without a shortcut has it on every sheet.
+fn is_giveaway(problem: [Equation], exercise: Exercise) -> Bool {
+  may_have_lone_unknown = exercise.lessons.swaps == exercise.size - 1
+  if not may_have_lone_unknown and problem.any(row => row.unknown_count() < 2) { return true }
+
+  may_be_parallel = exercise.rank() == 1
+  left_sides = problem.map(row => if may_be_parallel {
+    row.coefficients
+  } else {
+    lowest_terms(row.coefficients)
+  })
+
+  Set.of(left_sides).size < problem.size
+}

@@ -1,0 +1,69 @@
+import ./lessons { Lessons }
+import ./samples { matrix, usual_limits }
+
+fn exercise(size: Int, lessons: Text) -> Exercise {
+  Exercise(size, Lessons.read(lessons) else panic("not lessons"))
+}
+
+fn request(size: Int, problems: Text, sheets: Positive) -> Request {
+  var exercises = List<Exercise>()
+  for word in problems.words() { exercises.push(exercise(size, word)) }
+  Request { exercises, sheets, limits: usual_limits, seed: 1, effort: 200_000 }
+}
+
+fn problems_of(sheets: [Sheet]) -> List<List<Equation>> {
+  sheets.flat_map(sheet => sheet.keys.map(key => key.problem))
+}
+
+test "thirty sheets of every lesson have no duplicates" {
+  wanted = request(each(2, 3, 4), "plain plain swap fraction free contradiction swap+fraction", 30)
+  problems = problems_of(make_sheets(wanted))
+  expect Set.of(problems.map(problem => fingerprint(problem))).size == 7 * 30
+}
+
+test "a seed repeats its set, and more sheets leave the first ones alone" (seed: Int) {
+  few = problems_of(make_sheets(Request { ..request(3, "swap free", 2), seed }))
+  more = problems_of(make_sheets(Request { ..request(3, "swap free", 3), seed }))
+  expect more[..4] == few
+}
+
+test "another seed gives another set" {
+  first = request(3, "plain", 1)
+  expect problems_of(make_sheets(first)) != problems_of(make_sheets(Request { ..first, seed: 2 }))
+}
+
+test "it finds every problem that tight limits allow, and then gives up" {
+  // With only 1 and -1, these are x + y = 1, x + y = -1, x - y = 1 and x - y = -1, each beside its
+  // own negation.
+  limits = Limits { max_number: 1, max_denominator: 1 }
+  expect make_sheets(Request { ..request(2, "free", 4), limits }).size == 4
+  expect make_sheets(Request { ..request(2, "free", 5), limits }) fails :gave_up(_, 4)
+}
+
+test "a fraction needs limits that allow a half" {
+  (max_number, max_denominator) = each((1, 9), (9, 1))
+  limits = Limits { max_number, max_denominator }
+  expect make_sheets(Request {
+    ..request(3, "plain fraction", 1),
+    limits,
+  }) fails :no_room_for_fraction
+}
+
+test "the largest size gives up without drafting anything" {
+  expect make_sheets(request(Int.max_value(), "plain", 1)) fails :gave_up(_, 0)
+}
+
+fn gives_away(lessons: Text, rows: Text) -> Bool {
+  problem = matrix(rows)
+  is_giveaway(problem, exercise(problem.size, lessons))
+}
+
+test gives_away {
+  "plain", "1 1 3; 2 4 10"                     => false
+  "plain", "1 1 3; 2 0 2"                      => true   // x can be read off.
+  "swap", "0 2 4; 1 1 3"                       => false  // That's the only way to force this swap.
+  "contradiction", "1 1 1 1; 1 2 3 4; 2 4 6 9" => true   // Two left sides are in proportion.
+  "contradiction", "1 1 1 1; 1 2 3 4; 2 3 4 9" => false
+  "contradiction", "1 2 3; 2 4 7"              => false  // With two equations, they have to be.
+  "contradiction", "1 2 3; 1 2 7"              => true   // But they needn't be the same.
+}
