@@ -26,6 +26,26 @@ pub spec fn fits(key: Key, exercise: Exercise, limits: Limits) -> Bool {
   key.limits == limits and exercise.is_met_by(key)
 }
 
+pub spec fn are_different(a: Key, b: Key) -> Bool {
+  fingerprint(a.problem) != fingerprint(b.problem)
+}
+
+pub spec fn has_no_repeats(keys: [Key]) -> Bool {
+  every later in 0..keys.size {
+    every earlier in 0..later { are_different(keys[earlier], keys[later]) }
+  }
+}
+
+pub spec fn share_nothing(some_keys: [Key], others: [Key]) -> Bool {
+  every a in some_keys {
+    every b in others { are_different(a, b) }
+  }
+}
+
+spec fn are_seen(keys: [Key], seen: Set<Fingerprint>) -> Bool {
+  every key in keys { seen.has(fingerprint(key.problem)) }
+}
+
 // The sheets are filled in order, so asking for more leaves the earlier ones as they were.
 pub fn make_sheets(request: Request) -> List<Sheet> {
   spec exercises = request.exercises
@@ -48,13 +68,31 @@ pub fn make_sheets(request: Request) -> List<Sheet> {
     }
   }
 
+  // No two problems have the same fingerprint, on one sheet or on different ones.
+  claim if succeeds {
+    every sheet in result { has_no_repeats(sheet.keys) }
+  }
+
+  claim if succeeds {
+    every later in 0..result.size {
+      every earlier in 0..later { share_nothing(result[earlier].keys, result[later].keys) }
+    }
+  }
+
   needs_fraction = request.exercises.any(exercise => exercise.lessons.fractions > 0)
   if needs_fraction and not allows_fraction(request.limits) { fail Shortfall.no_room_for_fraction }
 
   var rng = random.new(request.seed), seen = Set<Fingerprint>(), sheets = List<Sheet>()
   for _ in 0..request.sheets {
+    invariant every sheet in sheets { are_seen(sheet.keys, seen) }
+
     var keys = List<Key>()
     for exercise in request.exercises {
+      invariant are_seen(keys, seen) and has_no_repeats(keys)
+      invariant every sheet in sheets {
+        are_seen(sheet.keys, seen) and share_nothing(sheet.keys, keys)
+      }
+
       key = find(exercise, request, seen, edit rng)
         else fail Shortfall.gave_up(exercise, sheets.size)
       seen.add(fingerprint(key.problem))
