@@ -1,0 +1,96 @@
+// Writes equations and answers as they'd appear on paper.
+import ./equations { Equation, Fraction }
+
+const letters: List<Text> = ["x", "y", "z", "w"]
+
+pub fn unknown_name(unknown: Int, size: Int) -> Text {
+  if size <= letters.size { letters[unknown] } else { "x_{unknown + 1}" }
+}
+
+// Returns a line for each equation, with like terms one above another.
+pub fn aligned(rows: [Equation]) -> List<Text> {
+  terms = rows.map(row => left_terms(row))
+  constants = rows.map(row => fraction_text(row.constant))
+  var widths = List.filled(terms[0].size, 0), constant_width = 0
+  for at, row in terms {
+    for column, term in row { widths[column] = max(widths[column], term.body.size) }
+    constant_width = max(constant_width, constants[at].size)
+  }
+
+  var lines = List<Text>()
+  for at, row in terms {
+    var line = ""
+    for column, term in row {
+      if column > 0 { line.add(" {term.sign} ") }
+      line.add(term.body.pad_start(widths[column]))
+    }
+
+    lines.push("{line} = {constants[at].pad_start(constant_width)}")
+  }
+
+  lines
+}
+
+// Says what each unknown is, given the rows that back substitution ends with.
+pub fn solution(rows: [Equation]) -> Text {
+  var parts = List.filled_by(rows.size, unknown => "{unknown_name(unknown, rows.size)} is free")
+  for row in rows {
+    unknown = row.leading_unknown() else continue
+    var part = "{unknown_name(unknown, rows.size)} = {fraction_text(row.constant)}"
+    for free in unknown + 1..rows.size {
+      moved = -row.coefficients[free]  // The term crosses the equals sign.
+      if moved != 0 {
+        part.add(" {signed_term(moved, unknown_name(free, rows.size))}")
+      }
+    }
+
+    parts[unknown] = part
+  }
+
+  parts.join(", ")
+}
+
+// Writes a term that follows another, such as "+ 2y" or "- z".
+pub fn signed_term(coefficient: Int, name: Str) -> Text {
+  "{sign_of(coefficient)} {unsigned_term(coefficient, name)}"
+}
+
+// The sign has a column of its own, except in a row's first term.
+data Term { sign: Char = ' ', body: Text = "" }
+
+fn left_terms(row: Equation) -> List<Term> {
+  size = row.coefficients.size
+  var terms = List.filled(size, Term {})
+  first = row.leading_unknown() else {
+    terms[size - 1].body = "0"
+    return terms
+  }
+
+  for unknown, coefficient in row.coefficients {
+    if coefficient == 0 { continue }
+    body = unsigned_term(coefficient, unknown_name(unknown, size))
+    terms[unknown] = if unknown > first {
+      Term { sign: sign_of(coefficient), body }
+    } else {
+      Term { body: if coefficient < 0 { "-{body}" } else { body } }
+    }
+  }
+
+  terms
+}
+
+fn sign_of(coefficient: Int) -> Char {
+  if coefficient < 0 { '-' } else { '+' }
+}
+
+fn unsigned_term(coefficient: Int, name: Str) -> Text {
+  if coefficient.abs() == 1 { name } else { "{coefficient.abs()}{name}" }
+}
+
+fn fraction_text(fraction: Fraction) -> Text {
+  if fraction.is_whole() {
+    "{fraction.numerator}"
+  } else {
+    "{fraction.numerator}/{fraction.denominator}"
+  }
+}
