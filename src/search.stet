@@ -112,7 +112,7 @@ fn find(exercise: Exercise, request: Request, seen: Set<Fingerprint>, edit rng: 
 
   limits = request.limits
   for tried in 0..allowed_tries(exercise, request.effort) {
-    draft = Draft { exercise, limits, reach: reach_after(tried, limits, edit rng) }
+    draft = Draft { exercise, limits, reach: reach_after(tried, seen.size, limits, edit rng) }
     problem = draft.problem(draft.answer(edit rng), edit rng) catch _ { continue }
     if is_giveaway(problem, exercise) or seen.has(fingerprint(problem)) { continue }
     key = method.solve(problem, limits) catch _ { continue }
@@ -129,10 +129,11 @@ fn allowed_tries(exercise: Exercise, effort: Size) -> Int {
 }
 
 // If the usual reach keeps failing, the limits are tight or its problems are used up. So later
-// tries use smaller numbers, and gradually larger ones too.
-fn reach_after(tried: Size, limits: Limits, edit rng: Rng) -> Positive {
+// tries use smaller numbers, and gradually larger ones too. Counting the problems already made
+// saves each search in a large set from working through the same used-up numbers.
+fn reach_after(tried: Size, made: Size, limits: Limits, edit rng: Rng) -> Positive {
   if tried < usual_tries { return min(usual_reach, limits.max_number) }
-  ceiling = rng.between(1, min(tried.isqrt(), limits.max_number))
+  ceiling = rng.between(1, min((tried + made).isqrt(), limits.max_number))
   rng.between(1, ceiling)
 }
 
