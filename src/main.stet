@@ -54,6 +54,7 @@ fn report_shortfall(shortfall: Shortfall, options: Options) -> u8 {
   match shortfall {
     :no_room_for_fraction =>
       report(2, "a fraction needs a --max-number and a --max-denominator of at least 2")
+    :too_large_to_try => report(1, "a system this large is beyond the search; lower --size")
     :gave_up(exercise, full_sheets) => {
       other_way = if full_sheets > 0 { "ask for fewer sheets" } else { "lower --size" }
       progress = "filled only {full_sheets} of {options.sheets} sheets"

@@ -47,6 +47,8 @@ test "an impossible request is refused with the reason" with scenarios {
       2,
       "free+contradiction: a contradiction ends the working, so only swaps can go with it",
     )
+    expect run_command("--size 1000 plain")
+      == refused(1, "a system this large is beyond the search; lower --size")
     expect run_command("--max-denominator 1 fraction")
       == refused(2, "a fraction needs a --max-number and a --max-denominator of at least 2")
   })

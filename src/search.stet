@@ -20,7 +20,10 @@ pub data Request {
 
 pub data Sheet { keys: List<Key> }
 
-pub type Shortfall = no_room_for_fraction | gave_up(exercise: Exercise, full_sheets: Int)
+pub type Shortfall =
+  | no_room_for_fraction
+  | too_large_to_try
+  | gave_up(exercise: Exercise, full_sheets: Int)
 
 pub spec fn fits(key: Key, exercise: Exercise, limits: Limits) -> Bool {
   key.limits == limits and exercise.is_met_by(key)
@@ -81,6 +84,9 @@ pub fn make_sheets(request: Request) -> List<Sheet> {
 
   needs_fraction = request.exercises.any(exercise => exercise.lessons.fractions > 0)
   if needs_fraction and not allows_fraction(request.limits) { fail Shortfall.no_room_for_fraction }
+  if request.exercises.any(exercise => allowed_tries(exercise, request.effort) == 0) {
+    fail Shortfall.too_large_to_try
+  }
 
   var rng = random.new(request.seed), seen = Set<Fingerprint>(), sheets = List<Sheet>()
   for _ in 0..request.sheets {

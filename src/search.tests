@@ -50,7 +50,7 @@ test "a fraction needs limits that allow a half" {
 }
 
 test "the largest size gives up without drafting anything" {
-  expect make_sheets(request(Int.max_value(), "plain", 1)) fails :gave_up(_, 0)
+  expect make_sheets(request(Int.max_value(), "plain", 1)) fails :too_large_to_try
 }
 
 fn gives_away(lessons: Text, rows: Text) -> Bool {
