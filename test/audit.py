@@ -1,0 +1,165 @@
+#!/usr/bin/env python3
+"""Marks what the built program prints, as a careful colleague would.
+
+It reads only the printed pages, works each sheet again in exact fractions by the method in
+README.md, and compares that with the key line by line. It shares no code with the program.
+"""
+import os
+import re
+import subprocess
+from collections import Counter
+from fractions import Fraction
+
+KINDS = {"Swap": "swap", "Eliminate": "elimination", "Divide": "division", "Substitute": "substitution"}
+
+
+def names_for(size):
+    return list("xyzw"[:size]) if size <= 4 else [f"x_{i + 1}" for i in range(size)]
+
+
+def read_terms(text, names):
+    """Reads a sum such as "3/2 - 2y + z" as a coefficient for each name, and then a constant."""
+    row = [Fraction(0)] * (len(names) + 1)
+    for term in re.findall(r"[+-]?[^+-]+", text.replace(" ", "")):
+        sign, number, name = re.fullmatch(r"([+-]?)([\d/]*)(.*)", term).groups()
+        row[names.index(name) if name else -1] += Fraction(sign + (number or "1"))
+    return row
+
+
+def read_equation(text, names):
+    left, right = text.split("=")
+    return read_terms(left, names)[:-1] + [Fraction(right)]
+
+
+def work(problem):
+    """Returns the lines of the working, the last rows, and every number met on the way."""
+    rows, size, names = list(problem), len(problem), names_for(len(problem))
+    lines = [("" if at else "Given", "", at, row) for at, row in enumerate(rows)]
+    numbers = [n for row in rows for n in row]
+
+    def subtract(verb, column, target, source):
+        multiplier = rows[target][column] / rows[source][column]
+        product = [multiplier * n for n in rows[source]]
+        rows[target] = [a - b for a, b in zip(rows[target], product)]
+        numbers.extend([multiplier, *product, *rows[target]])
+        times = "" if abs(multiplier) == 1 else abs(multiplier)
+        formula = f"R{target + 1} {'-' if multiplier > 0 else '+'} {times}R{source + 1}"
+        lines.append((f"{verb} {names[column]}", formula, target, rows[target]))
+
+    pivots = []
+    for column in range(size):
+        top = len(pivots)
+        having = [at for at in range(top, size) if rows[at][column]]
+        if not having:
+            continue
+        pivots.append(column)
+        if (lower := having[0]) != top:
+            assert any(rows[top][:-1]), "a swap only moves 0 = 0"
+            rows[top], rows[lower] = rows[lower], rows[top]
+            lines.append(("Swap", f"R{top + 1} <-> R{lower + 1}", top, rows[top]))
+            lines.append(("", "", lower, rows[lower]))
+        for target in having[1:]:
+            subtract("Eliminate", column, target, top)
+            if rows[target][-1] and not any(rows[target][:-1]):
+                return lines, rows, numbers
+
+    for source, column in reversed(list(enumerate(pivots))):
+        if (divisor := rows[source][column]) != 1:
+            rows[source] = [n / divisor for n in rows[source]]
+            numbers.extend([divisor, *rows[source]])
+            lines.append(("Divide", f"R{source + 1} / {divisor}", source, rows[source]))
+        for target in reversed(range(source)):
+            if rows[target][column]:
+                subtract("Substitute", column, target, source)
+    return lines, rows, numbers
+
+
+def check_answer(answer, problem, rows):
+    """Puts the printed answer into the printed problem, and returns the lessons that it shows."""
+    names = names_for(len(problem))
+    for row in rows:
+        if row[-1] and not any(row[:-1]):
+            assert answer == f"no solution, since 0 = {row[-1]} is false"
+            return Counter(contradiction=1)
+
+    values = []
+    for name, part in zip(names, answer.split(", ")):
+        assert part == f"{name} is free" or part.startswith(f"{name} = ")
+        values.append(read_terms(name if part.endswith("free") else part.split("=")[1], names))
+    for equation in problem:
+        total = [sum(a * value[i] for a, value in zip(equation, values)) for i in range(len(equation))]
+        assert total == [0] * len(names) + [equation[-1]], "the answer doesn't solve the problem"
+    assert answer.count("free") == sum(not any(row) for row in rows)
+    return Counter(free=answer.count("free"), fraction=answer.count("/"))
+
+
+def check_key(key, problem, lessons, max_number, max_denominator):
+    """Checks one problem's key, and returns its operations by kind."""
+    heading, working, ending = key.strip("\n").split("\n\n")
+    lines, rows, numbers = work(problem)
+    printed = []
+    for line in working.split("\n"):
+        purpose, formula, row, equation = re.fullmatch(r" *(.*?) *(R\d+ .*?)? +R(\d+):(.*)", line).groups()
+        printed.append((purpose, formula or "", int(row) - 1, read_equation(equation, names_for(len(problem)))))
+    assert printed == lines, "the key doesn't follow the method"
+    assert all(abs(n.numerator) <= max_number and n.denominator <= max_denominator for n in numbers)
+
+    answer, count = ending.split("\n")
+    tally = Counter(KINDS[line[0].split()[0]] for line in lines[len(problem):] if line[0])
+    stated = {noun: int(n) for n, noun in re.findall(r"(\d+) (\w+?)s?\b", count)}
+    assert stated == {"operation": sum(tally.values()), **tally}
+
+    wanted = Counter(word for word in lessons.split("+") if word != "plain")
+    assert check_answer(answer.removeprefix("  Answer: "), problem, rows) + Counter(swap=tally["swap"]) == wanted
+    assert sum(n.denominator > 1 for n in numbers) == wanted["fraction"], "a stray fraction"
+    assert sorted(heading.strip(" ()").split("+")) == sorted(lessons.split("+"))
+    return tally
+
+
+def audit(problems, size, max_number=20, max_denominator=4, sheets=30):
+    options = f"--size {size} --max-number {max_number} --max-denominator {max_denominator} --sheets {sheets}"
+    print(options, *problems, flush=True)
+    output = subprocess.check_output([os.environ["PROGRAM"], *options.split(), *problems], text=True)
+    pages = [re.split(r"\nProblem \d+", page) for page in output.split("\f\n")]
+    assert len(pages) == 2 * sheets and all(len(page) == 1 + len(problems) for page in pages)
+
+    seen, all_tallies = set(), []
+    for number, (sheet, key) in enumerate(zip(pages[:sheets], pages[sheets:]), 1):
+        tallies = []
+        for lessons, question, worked in zip(problems, sheet[1:], key[1:]):
+            problem = [read_equation(line, names_for(size)) for line in question.strip().split("\n")]
+            assert len(problem) == size
+            tallies.append(check_key(worked, problem, lessons, max_number, max_denominator))
+            seen.add(tuple(sorted(tuple(n / next(filter(None, row)) for n in row) for row in problem)))
+        total = sum(sum(tally.values()) for tally in tallies)
+        assert sheet[0].startswith(f"Sheet {number} of set 1 ")
+        assert key[0].startswith(f"Key to sheet {number} of set 1: {total} operation")
+        all_tallies.append(tallies)
+    assert len(seen) == sheets * len(problems), "there are duplicates"
+    assert all(tallies == all_tallies[0] for tallies in all_tallies), "the sheets aren't equally hard"
+
+
+def every_lesson(size):
+    for swaps in range(size):
+        for free in range(size - swaps):
+            yield "+".join(["swap"] * swaps + ["free"] * free) or "plain"
+            yield "+".join(["swap"] * swaps + ["free"] * free + ["fraction"])
+        if swaps < size - 1:
+            yield "+".join(["swap"] * swaps + ["contradiction"])
+
+
+for size in (2, 3, 4):
+    audit(list(every_lesson(size)), size)
+    audit(list(every_lesson(size)), size, max_number=100, max_denominator=12)
+
+# Under these limits, few problems have a fraction and only one independent equation, and the search
+# has to find them all. At size 2 that equation is 2x + ay = b, with a even and b odd, which makes 24.
+# A third row has to double it, which leaves only a choice of signs in 2x + 2y + 2z = 1.
+for size, sheets in ((2, 24), (3, 8), (4, 16)):
+    audit(list(every_lesson(size)), size, max_number=5, max_denominator=2, sheets=sheets)
+
+audit(list(every_lesson(5)), 5, sheets=5)
+audit(["plain", "swap+fraction+free", "contradiction"], 11, sheets=3)
+
+# These use up a good share of the problems that exist, so duplicates would be common.
+audit(["plain", "plain", "swap", "free", "contradiction"], 2, max_number=6, max_denominator=1, sheets=120)
