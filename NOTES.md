@@ -20,3 +20,27 @@ SPEC.md leaves these open. Each is followed by what the program does today.
 4. No student gets a harder sheet than another, and the count on a key is the true count.
 5. No problem appears twice in a set, even with its equations reordered or scaled.
 6. I get the whole set that I asked for, or I'm told why not and get none of it.
+
+## Other rules
+- The number of operations depends only on the size and the lessons, so it's the same in every set.
+  Every elimination and substitution is needed, but for the one that each swap saves. Just one row
+  needs no division, or none if the only row to solve holds the fraction.
+- A swap is between neighboring rows that both still have unknowns. It involves the first row only
+  when there's no room for it lower down, as at size 2, or at size 3 with `free` or `contradiction`.
+- Each `swap`, `free` and `contradiction` needs a row, and the size has to be at least one more.
+- The free variables are the last unknowns, and their coefficients in the answer are whole. No
+  constant or free variable's coefficient in an answer is 0.
+- A fraction is only ever multiplied by a multiple of its denominator. The limits assume that a
+  student cancels first, so 4 × 5/4 counts as 5, and not as 20/4.
+- No sheet gives a shortcut away. No equation has a single unknown, unless the swaps force it. No
+  two left sides are in proportion, unless they all have to be, and then no two are the same.
+- Duplicates are refused across the whole of one run, but separate runs may overlap. Problems that
+  share only an answer, or have their unknowns in another order, aren't duplicates.
+- The problems are in the same order on every sheet, and a sheet never names their lessons.
+- Asking for more sheets, with the rest unchanged, leaves the earlier ones as they were.
+- The limits are ceilings and not targets. Answers stay within 8, and multipliers within about 4,
+  until a hundred drafts in a row fail.
+- The search is random, and spends a fixed effort on each problem, so giving up doesn't show that no
+  problem exists. With the default limits it reaches about size 25. Above size 368, that effort
+  wouldn't cover a single try, so it says so at once.
+- Unknowns are x, y, z and w, or x_1, x_2 and so on above size 4.
