@@ -16,8 +16,3 @@ proof fn terms_subtract(a: [Int], b: [Int], difference: [Int], point: Point, cou
 
   if count > 0 { terms_subtract(a, b, difference, point, count - 1) }
 }
-
-proof fn factor_cancels(a: Int, b: Int, factor: Int) {
-  require factor != 0
-  claim (a * factor == b * factor) == (a == b)
-}

@@ -167,7 +167,6 @@ pub fn Equation.divided_by(self, divisor: Int, limits: Limits) -> Equation {
     spec right = numerator * point.denominator
     prove left_side(self, point) == left * common
     prove @constant.numerator * point.denominator == right * common
-    factor_cancels(left, right, common)
   }
 
   quotient
