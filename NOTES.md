@@ -23,8 +23,8 @@ SPEC.md leaves these open. Each is followed by what the program does today.
 
 ## Other rules
 - The number of operations depends only on the size and the lessons, so it's the same in every set.
-  Every elimination and substitution is needed, but for the one that each swap saves. Just one row
-  needs no division, or none if the only row to solve holds the fraction.
+  Every elimination and substitution is needed, but for the one that each swap saves. Back
+  substitution divides every row but one, or its only row if that holds the fraction.
 - A swap is between neighboring rows that both still have unknowns. It involves the first row only
   when there's no room for it lower down, as at size 2, or at size 3 with `free` or `contradiction`.
 - Each `swap`, `free` and `contradiction` needs a row, and the size has to be at least one more.
@@ -38,8 +38,8 @@ SPEC.md leaves these open. Each is followed by what the program does today.
   share only an answer, or have their unknowns in another order, aren't duplicates.
 - The problems are in the same order on every sheet, and a sheet never names their lessons.
 - Asking for more sheets, with the rest unchanged, leaves the earlier ones as they were.
-- The limits are ceilings and not targets. Answers stay within 8, and multipliers within about 4,
-  until a hundred drafts in a row fail.
+- The limits are ceilings and not targets. Answers and multipliers stay within 8, until a hundred
+  drafts in a row fail.
 - The search is random, and spends a fixed effort on each problem, so giving up doesn't show that no
   problem exists. With the default limits it reaches about size 25. Above size 368, that effort
   wouldn't cover a single try, so it says so at once.
