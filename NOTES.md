@@ -32,8 +32,9 @@ SPEC.md leaves these open. Each is followed by what the program does today.
   constant or free variable's coefficient in an answer is 0.
 - A fraction is only ever multiplied by a multiple of its denominator. The limits assume that a
   student cancels first, so 4 × 5/4 counts as 5, and not as 20/4.
-- No sheet gives a shortcut away. No equation has a single unknown, unless the swaps force it. No
-  two left sides are in proportion, unless they all have to be, and then no two are the same.
+- No sheet gives a shortcut away. No equation has a single unknown, except the first when there's a
+  swap at every turn, which forces that. No two left sides are in proportion, unless they all have
+  to be, and then no two are the same.
 - Duplicates are refused across the whole of one run, but separate runs may overlap. Problems that
   share only an answer, or have their unknowns in another order, aren't duplicates.
 - The problems are in the same order on every sheet, and a sheet never names their lessons.

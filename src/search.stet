@@ -146,8 +146,9 @@ fn reach_after(tried: Size, made: Size, limits: Limits, edit rng: Rng) -> Positi
 // Tests for a shortcut that shows before any working, and would make one sheet easier than the
 // rest. An exercise that can't be set without a shortcut has it on every sheet.
 fn is_giveaway(problem: [Equation], exercise: Exercise) -> Bool {
-  may_have_lone_unknown = exercise.lessons.swaps == exercise.size - 1
-  if not may_have_lone_unknown and problem.any(row => row.unknown_count() < 2) { return true }
+  // A swap at every turn carries the first equation to the bottom, which leaves it one unknown.
+  forced_lone_rows = if exercise.lessons.swaps == exercise.size - 1 { 1 } else { 0 }
+  if problem[forced_lone_rows..].any(row => row.unknown_count() < 2) { return true }
 
   may_be_parallel = exercise.rank() == 1
   left_sides = problem.map(row => if may_be_parallel {

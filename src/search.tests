@@ -62,8 +62,18 @@ test gives_away {
   "plain", "1 1 3; 2 4 10"                     => false
   "plain", "1 1 3; 2 0 2"                      => true   // x can be read off.
   "swap", "0 2 4; 1 1 3"                       => false  // That's the only way to force this swap.
-  "contradiction", "1 1 1 1; 1 2 3 4; 2 4 6 9" => true   // Two left sides are in proportion.
+  "swap+swap", "0 0 1 -5; 2 1 -1 -14; 2 2 1 4" => false
+  "swap+swap", "0 0 1 -5; 2 1 -1 -14; 2 0 0 4" => true  // The swaps force z alone, but not x.
+  "contradiction", "1 1 1 1; 1 2 3 4; 2 4 6 9" => true  // Two left sides are in proportion.
   "contradiction", "1 1 1 1; 1 2 3 4; 2 3 4 9" => false
   "contradiction", "1 2 3; 2 4 7"              => false  // With two equations, they have to be.
   "contradiction", "1 2 3; 1 2 7"              => true   // But they needn't be the same.
+}
+
+test "no set has a giveaway, even under limits that make them common" {
+  limits = Limits { max_number: 4, max_denominator: 2 }
+  (size, lessons) = each((2, "plain"), (2, "contradiction"), (3, "free"), (3, "swap+swap"))
+  for problem in problems_of(make_sheets(Request { ..request(size, lessons, 30), limits })) {
+    expect not is_giveaway(problem, exercise(size, lessons))
+  }
 }

@@ -9,6 +9,7 @@ import re
 import subprocess
 from collections import Counter
 from fractions import Fraction
+from itertools import combinations
 
 KINDS = {"Swap": "swap", "Eliminate": "elimination", "Divide": "division", "Substitute": "substitution"}
 
@@ -93,6 +94,25 @@ def check_answer(answer, problem, rows):
     return Counter(free=answer.count("free"), fraction=answer.count("/"))
 
 
+def in_proportion(a, b):
+    return all(p * s == q * r for p, q in zip(a, b) for r, s in zip(a, b))
+
+
+def check_shortcuts(problem, lessons):
+    """Checks that nothing can be read off a problem before it's worked."""
+    words, size = lessons.split("+"), len(problem)
+    left_sides = [row[:-1] for row in problem]
+
+    # A swap at every turn carries the first equation to the bottom, so it has only the last unknown.
+    unforced = left_sides[1:] if words.count("swap") == size - 1 else left_sides
+    assert all(sum(n != 0 for n in side) >= 2 for side in unforced), "an equation has a single unknown"
+
+    independent = size - words.count("free") - words.count("contradiction")
+    for a, b in combinations(left_sides, 2):
+        assert a != b, "two left sides are the same"
+        assert independent == 1 or not in_proportion(a, b), "two left sides are in proportion"
+
+
 def check_key(key, problem, lessons, max_number, max_denominator):
     """Checks one problem's key, and returns its operations by kind."""
     heading, working, ending = key.strip("\n").split("\n\n")
@@ -129,6 +149,7 @@ def audit(problems, size, max_number=20, max_denominator=4, sheets=30):
         for lessons, question, worked in zip(problems, sheet[1:], key[1:]):
             problem = [read_equation(line, names_for(size)) for line in question.strip().split("\n")]
             assert len(problem) == size
+            check_shortcuts(problem, lessons)
             tallies.append(check_key(worked, problem, lessons, max_number, max_denominator))
             seen.add(tuple(sorted(tuple(n / next(filter(None, row)) for n in row) for row in problem)))
         total = sum(sum(tally.values()) for tally in tallies)
