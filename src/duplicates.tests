@@ -1,9 +1,11 @@
 import random
 import ./samples { matrix }
 
-fn are_duplicates(a: Text, b: Text) -> Bool { fingerprint(matrix(a)) == fingerprint(matrix(b)) }
+fn share_a_fingerprint(a: Text, b: Text) -> Bool {
+  fingerprint(matrix(a)) == fingerprint(matrix(b))
+}
 
-test are_duplicates {
+test share_a_fingerprint {
   "1 2 3; 4 5 6", "4 5 6; 1 2 3"      => true
   "1 2 3; 4 5 6", "-8 -10 -12; 3 6 9" => true
   "2 4 6; 0 2 2", "3 6 9; 0 -3 -3"    => true  // The scales are 3/2 and -3/2.

@@ -1,7 +1,7 @@
 // Fills a set of sheets, by drafting problems and keeping those that pass every test.
 import random { Rng }
 import ./backward { Draft, allows_fraction }
-import ./duplicates { Fingerprint, fingerprint, lowest_terms }
+import ./duplicates { Fingerprint, are_duplicates, fingerprint, is_fingerprint_of, lowest_terms }
 import ./equations { Equation, Limits, Positive }
 import ./lessons { Exercise }
 import ./method { Key }
@@ -29,9 +29,7 @@ pub spec fn fits(key: Key, exercise: Exercise, limits: Limits) -> Bool {
   key.limits == limits and exercise.is_met_by(key)
 }
 
-pub spec fn are_different(a: Key, b: Key) -> Bool {
-  fingerprint(a.problem) != fingerprint(b.problem)
-}
+pub spec fn are_different(a: Key, b: Key) -> Bool { not are_duplicates(a.problem, b.problem) }
 
 pub spec fn has_no_repeats(keys: [Key]) -> Bool {
   every later in 0..keys.size {
@@ -46,7 +44,32 @@ pub spec fn share_nothing(some_keys: [Key], others: [Key]) -> Bool {
 }
 
 spec fn are_seen(keys: [Key], seen: Set<Fingerprint>) -> Bool {
-  every key in keys { seen.has(fingerprint(key.problem)) }
+  every key in keys { is_seen(key, seen) }
+}
+
+spec fn is_seen(key: Key, seen: Set<Fingerprint>) -> Bool {
+  any print: Fingerprint { seen.has(print) and is_fingerprint_of(print, key.problem) }
+}
+
+spec fn is_new(key: Key, seen: Set<Fingerprint>) -> Bool {
+  any print: Fingerprint {
+    not seen.has(print) and is_fingerprint_of(print, key.problem)
+  }
+}
+
+proof fn new_differs_from_seen(earlier: Key, later: Key, seen: Set<Fingerprint>) {
+  about is_seen(earlier, seen), is_new(later, seen)
+  claim if is_seen(earlier, seen) and is_new(later, seen) { are_different(earlier, later) }
+
+  prove every a: Fingerprint {
+    every b: Fingerprint {
+      if is_fingerprint_of(a, earlier.problem) and is_fingerprint_of(b, later.problem) {
+        a == b or are_different(earlier, later)
+      }
+    }
+  } by {
+    duplicates.duplicates_share_a_fingerprint(earlier.problem, later.problem, a, b)
+  }
 }
 
 // The sheets are filled in order, so asking for more leaves the earlier ones as they were.
@@ -71,7 +94,7 @@ pub fn make_sheets(request: Request) -> List<Sheet> {
     }
   }
 
-  // No two problems have the same fingerprint, on one sheet or on different ones.
+  // No problem is another with its equations reordered or scaled, on one sheet or across them.
   claim if succeeds {
     every sheet in result { has_no_repeats(sheet.keys) }
   }
@@ -112,9 +135,7 @@ pub fn make_sheets(request: Request) -> List<Sheet> {
 }
 
 fn find(exercise: Exercise, request: Request, seen: Set<Fingerprint>, edit rng: Rng) -> Key? {
-  claim if result is some(key) {
-    fits(key, exercise, request.limits) and not seen.has(fingerprint(key.problem))
-  }
+  claim if result is some(key) { fits(key, exercise, request.limits) and is_new(key, seen) }
 
   limits = request.limits
   for tried in 0..allowed_tries(exercise, request.effort) {
