@@ -1,7 +1,9 @@
 // Fills a set of sheets, by drafting problems and keeping those that pass every test.
 import random { Rng }
 import ./backward { Draft, allows_fraction }
-import ./duplicates { Fingerprint, are_duplicates, fingerprint, is_fingerprint_of, lowest_terms }
+import ./duplicates {
+  Fingerprint, are_duplicates, fingerprint, in_proportion, is_fingerprint_of, lowest_terms,
+}
 import ./equations { Equation, Limits, Positive }
 import ./lessons { Exercise }
 import ./method { Key }
@@ -26,7 +28,23 @@ pub type Shortfall =
   | gave_up(exercise: Exercise, full_sheets: Int)
 
 pub spec fn fits(key: Key, exercise: Exercise, limits: Limits) -> Bool {
-  key.limits == limits and exercise.is_met_by(key)
+  key.limits == limits and exercise.is_met_by(key) and has_no_shortcut(key.problem, exercise)
+}
+
+// Nothing can be read off the problem before it's worked, unless the lessons force that.
+pub spec fn has_no_shortcut(problem: [Equation], exercise: Exercise) -> Bool {
+  opaque
+  lessons = exercise.lessons
+  swaps_every_turn = lessons.swaps == exercise.size - 1
+  has_one_left_side = lessons.free_variables + lessons.contradictions == exercise.size - 1
+  every later in 0..problem.size {
+    side = problem[later].coefficients
+    (side.count(n => n != 0) >= 2 or (later == 0 and swaps_every_turn))
+      and every earlier in 0..later {
+        other = problem[earlier].coefficients
+        side != other and (has_one_left_side or not in_proportion(side, other))
+      }
+  }
 }
 
 pub spec fn are_different(a: Key, b: Key) -> Bool { not are_duplicates(a.problem, b.problem) }
@@ -76,7 +94,7 @@ proof fn new_differs_from_seen(earlier: Key, later: Key, seen: Set<Fingerprint>)
 pub fn make_sheets(request: Request) -> List<Sheet> {
   spec exercises = request.exercises
 
-  // The set is complete, and each problem meets its exercise under the teacher's limits.
+  // The set is complete, and each problem meets its exercise within the limits, with no shortcut.
   claim if succeeds { result.size == request.sheets }
   claim if succeeds {
     every sheet in result {
@@ -167,6 +185,8 @@ fn reach_after(tried: Size, made: Size, limits: Limits, edit rng: Rng) -> Positi
 // Tests for a shortcut that shows before any working, and would make one sheet easier than the
 // rest. An exercise that can't be set without a shortcut has it on every sheet.
 fn is_giveaway(problem: [Equation], exercise: Exercise) -> Bool {
+  claim result or has_no_shortcut(problem, exercise)
+
   // A swap at every turn carries the first equation to the bottom, which leaves it one unknown.
   forced_lone_rows = if exercise.lessons.swaps == exercise.size - 1 { 1 } else { 0 }
   if problem[forced_lone_rows..].any(row => row.unknown_count() < 2) { return true }
@@ -177,6 +197,16 @@ fn is_giveaway(problem: [Equation], exercise: Exercise) -> Bool {
   } else {
     lowest_terms(row.coefficients)
   })
+
+  prove every i in 0..problem.size {
+    every j in 0..i {
+      may_be_parallel
+        or left_sides[i] == left_sides[j]
+        or not in_proportion(problem[i].coefficients, problem[j].coefficients)
+    }
+  } by {
+    duplicates.scaling_is_ignored(problem[i].coefficients, problem[j].coefficients)
+  }
 
   Set.of(left_sides).size < problem.size
 }
