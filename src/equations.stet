@@ -44,8 +44,25 @@ pub spec fn is_kind(equation: Equation, limits: Limits) -> Bool {
     and equation.constant.denominator <= limits.max_denominator
 }
 
-// A value for each unknown, as fractions over one denominator.
-pub data Point { numerators: List<Int>, denominator: Positive }
+// The product is the equation with both sides multiplied, term by term.
+pub spec fn is_product(product: Equation, equation: Equation, multiplier: Int) -> Bool {
+  product.coefficients.size == equation.coefficients.size
+    and (every i, n in equation.coefficients { product.coefficients[i] == n * multiplier })
+    and product.constant.is_whole()
+    and product.constant.numerator * equation.constant.denominator
+      == equation.constant.numerator * multiplier
+}
+
+// The difference is a - b, term by term, and none of the three has a fraction.
+pub spec fn is_difference(difference: Equation, a: Equation, b: Equation) -> Bool {
+  difference.coefficients.size == a.coefficients.size == b.coefficients.size
+    and (every i, n in a.coefficients { difference.coefficients[i] == n - b.coefficients[i] })
+    and [difference, a, b].all(equation => equation.constant.is_whole())
+    and difference.constant.numerator == a.constant.numerator - b.constant.numerator
+}
+
+// A value for each unknown, as fractions of any size over one denominator.
+pub spec data Point { numerators: List<Int>, denominator: Int } where denominator >= 1
 
 // Adds up the first `count` terms at a point, leaving out the point's denominator.
 pub spec fn sum_of_terms(coefficients: [Int], point: Point, count: Int) -> Int {
@@ -91,7 +108,10 @@ pub fn exact_quotient(dividend: Int, divisor: Int, limits: Limits) -> Int {
 
 // Multiplies both sides. The multiplier has to cancel any denominator.
 pub fn Equation.times(self, multiplier: Int, limits: Limits) -> Equation {
-  claim if succeeds { is_kind(result, limits) }
+  claim if succeeds {
+    is_kind(result, limits) and is_product(result, self, multiplier)
+  }
+
   claim if succeeds {
     every point: Point {
       if holds(self, point) { holds(result, point) }
@@ -117,7 +137,10 @@ pub fn Equation.times(self, multiplier: Int, limits: Limits) -> Equation {
 pub fn Equation.minus(self, other: Equation, limits: Limits) -> Equation {
   require @coefficients.size == other.coefficients.size
   require @constant.is_whole(), other.constant.is_whole()
-  claim if succeeds { is_kind(result, limits) }
+  claim if succeeds {
+    is_kind(result, limits) and is_difference(result, self, other)
+  }
+
   claim if succeeds {
     every point: Point {
       if holds(other, point) { holds(result, point) == holds(self, point) }
@@ -145,7 +168,10 @@ pub fn Equation.minus(self, other: Equation, limits: Limits) -> Equation {
 // Divides both sides. Only the constant may become a fraction, and it's left in lowest terms.
 pub fn Equation.divided_by(self, divisor: Int, limits: Limits) -> Equation {
   require divisor != 0, @constant.is_whole()
-  claim if succeeds { is_kind(result, limits) }
+  claim if succeeds {
+    is_kind(result, limits) and is_product(self, result, divisor)
+  }
+
   claim if succeeds {
     every point: Point { holds(result, point) == holds(self, point) }
   }

@@ -1,6 +1,10 @@
 // The taught method: Gaussian elimination with back substitution, dividing last. It leaves no
 // choices, so a problem has exactly one worked key.
-import ./equations { Equation, Limits, Point, exact_quotient, holds, is_kind, is_small }
+import ./equations {
+  Equation, Limits, Point, exact_quotient, holds, is_difference, is_kind, is_product, is_small,
+}
+
+part steps
 
 // Takes `multiplier` times the row `source` away from the row `row`, to get rid of an unknown.
 pub data Subtraction {
@@ -43,6 +47,10 @@ pub type Key {
   claim every equation in @problem { is_kind(equation, @limits) }
   claim every step in @steps { is_kind_step(step, @limits) }
   claim every equation in @rows { is_kind(equation, @limits) }
+  // Each step follows from the rows before it, and the steps lead from the problem to the last
+  // rows.
+  claim every i, step in @steps { follows(step, rows_after(@problem, @steps[..i])) }
+  claim @rows == rows_after(@problem, @steps)
   // The working neither loses a solution of the problem nor makes one up.
   claim every point: Point { all_hold(@rows, point) == all_hold(@problem, point) }
 
