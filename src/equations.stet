@@ -23,13 +23,43 @@ pub fn Equation.new(take coefficients: List<Int>, constant: Int) -> Equation {
   Equation { coefficients, constant: Fraction { numerator: constant } }
 }
 
-// Returns the position of the first unknown that the equation has.
-pub fn Equation.leading_unknown(self) -> Int? { @coefficients.find_where(n => n != 0) }
+// How many unknowns an equation lacks before the first that it has. In 0 = 3, that's all of them.
+pub spec fn indent(equation: Equation) -> Int {
+  opaque
 
-pub fn Equation.unknown_count(self) -> Int { @coefficients.count(n => n != 0) }
+  claim 0 <= result <= equation.coefficients.size
+  claim every i in 0..result { equation.coefficients[i] == 0 }
+  claim result == equation.coefficients.size or equation.coefficients[result] != 0
+
+  equation.coefficients.find_where(n => n != 0) else equation.coefficients.size
+}
+
+pub spec fn has_unknown(equation: Equation) -> Bool {
+  indent(equation) < equation.coefficients.size
+}
+
+pub spec fn is_absurd(equation: Equation) -> Bool {
+  not has_unknown(equation) and equation.constant.numerator != 0
+}
+
+// Returns the position of the first unknown that the equation has.
+pub fn Equation.leading_unknown(self) -> Int? {
+  claim (result is not none) == has_unknown(self)
+  claim if result is some(unknown) { unknown == indent(self) }
+
+  @coefficients.find_where(n => n != 0)
+}
+
+pub fn Equation.unknown_count(self) -> Int {
+  claim result == @coefficients.count(n => n != 0) and (result > 0) == has_unknown(self)
+
+  @coefficients.count(n => n != 0)
+}
 
 // Tests for an equation such as 0 = 3.
 pub fn Equation.is_contradiction(self) -> Bool {
+  claim result == is_absurd(self)
+
   @unknown_count() == 0 and @constant.numerator != 0
 }
 

@@ -1,7 +1,8 @@
 // The taught method: Gaussian elimination with back substitution, dividing last. It leaves no
 // choices, so a problem has exactly one worked key.
 import ./equations {
-  Equation, Limits, Point, exact_quotient, holds, is_difference, is_kind, is_product, is_small,
+  Equation, Limits, Point, exact_quotient, has_unknown, holds, indent, is_absurd, is_difference,
+  is_kind, is_product, is_small,
 }
 
 part steps
@@ -53,6 +54,27 @@ pub type Key {
   claim @rows == rows_after(@problem, @steps)
   // The working neither loses a solution of the problem nor makes one up.
   claim every point: Point { all_hold(@rows, point) == all_hold(@problem, point) }
+  // The working is finished: it has met a contradiction, or the answer can be read off its rows.
+  claim is_square(@rows) and @rows.size == @problem.size
+  claim has_absurd_row(@rows) or is_solved(@rows)
+
+pub fn Key.has_contradiction(self) -> Bool {
+  claim result == has_absurd_row(@rows)
+
+  @rows.any(row => row.is_contradiction())
+}
+
+// A key that's still being written. Each step keeps all that a Key claims, apart from being
+// finished.
+type Working { limits: Limits, problem: List<Equation>, steps: List<Step>, rows: List<Equation> }
+  claim every equation in @problem { is_kind(equation, @limits) }
+  claim every step in @steps { is_kind_step(step, @limits) }
+  claim every equation in @rows { is_kind(equation, @limits) }
+  claim every i, step in @steps { follows(step, rows_after(@problem, @steps[..i])) }
+  claim @rows == rows_after(@problem, @steps)
+  claim every point: Point { all_hold(@rows, point) == all_hold(@problem, point) }
+  claim is_square(@rows) and @rows.size == @problem.size
+  claim every method { @problem == old @problem and @limits == old @limits }
 
 // Works a problem as a student would, and fails with an Ugliness if the working gets ugly.
 pub fn solve(problem: [Equation], limits: Limits) -> Key {
@@ -63,24 +85,37 @@ pub fn solve(problem: [Equation], limits: Limits) -> Key {
   claim if succeeds { result.problem == problem and result.limits == limits }
 
   for equation in problem { equation.check(limits) }
-  var key = Key { limits, problem, steps: [], rows: problem }
-  key.eliminate()
-  if not key.has_contradiction() { key.substitute_back() }
-  key
+  var working = Working { limits, problem, steps: [], rows: problem }
+  working.eliminate()
+  if not working.has_contradiction() { working.substitute_back() }
+  Key { limits, problem: working.problem, steps: working.steps, rows: working.rows }
 }
 
-pub fn Key.has_contradiction(self) -> Bool { @rows.any(row => row.is_contradiction()) }
+fn Working.has_contradiction(self) -> Bool {
+  claim result == has_absurd_row(@rows)
+
+  @rows.any(row => row.is_contradiction())
+}
 
 // Goes down the rows, clearing each unknown in turn from those below the first that has it. It
 // stops as soon as it meets a contradiction.
-fn Key.eliminate(edit self) {
+fn Working.eliminate(edit self) {
+  claim if succeeds { has_absurd_row(@rows) or is_staircase(@rows) }
+
   if @has_contradiction() { return }
   var top = 0
   for unknown in 0..@rows.size {
+    invariant @problem == old @problem and @limits == old @limits
+    invariant 0 <= top <= unknown and is_cleared(@rows, top, unknown)
+
     // If none of the remaining rows has this unknown, it's free.
     distance = @rows[top..].find_where(row => row.coefficients[unknown] != 0) else continue
     if distance > 0 { @swap(top, top + distance) }
     for row in top + 1..@rows.size {
+      invariant @problem == old @problem and @limits == old @limits
+      invariant is_cleared(@rows, top, unknown) and indent(@rows[top]) == unknown
+      invariant every i in top + 1..row { indent(@rows[i]) > unknown }
+
       if @rows[row].coefficients[unknown] == 0 { continue }
       @subtract(:forward, unknown, row, top)
       if @rows[row].is_contradiction() { return }
@@ -91,26 +126,40 @@ fn Key.eliminate(edit self) {
 }
 
 // Goes back up, solving each row for its first unknown and clearing that from the rows above.
-fn Key.substitute_back(edit self) {
+fn Working.substitute_back(edit self) {
+  proved require is_staircase(@rows) and not has_absurd_row(@rows)
+  claim if succeeds { is_solved(@rows) }
+
   for source in reverse 0..@rows.size {
+    invariant @problem == old @problem and @limits == old @limits
+    invariant is_solved_from(@rows, source) and not has_absurd_row(@rows)
+
     unknown = @rows[source].leading_unknown() else continue
     leading = @rows[source].coefficients[unknown]
     if leading != 1 { @divide(source, leading) }
     for row in reverse 0..source {
+      invariant @problem == old @problem and @limits == old @limits
+      invariant is_solved_from(@rows, source + 1) and not has_absurd_row(@rows)
+      invariant indent(@rows[source]) == unknown and @rows[source].coefficients[unknown] == 1
+      invariant every i in row..source { @rows[i].coefficients[unknown] == 0 }
+
       if @rows[row].coefficients[unknown] != 0 { @subtract(:backward, unknown, row, source) }
     }
   }
 }
 
-fn Key.swap(edit self, upper: Size, lower: Size) {
+fn Working.swap(edit self, upper: Size, lower: Size) {
+  claim upper < @rows.size and lower < @rows.size and @rows == (old @rows).swapped(upper, lower)
+
   @rows.swap(upper, lower)
   @steps.push(:swap(upper, lower, @rows[upper], @rows[lower]))
 }
 
 type Direction = forward | backward
 
-fn Key.subtract(edit self, direction: Direction, unknown: Size, row: Size, source: Size) {
+fn Working.subtract(edit self, direction: Direction, unknown: Size, row: Size, source: Size) {
   require row != source
+  claim if succeeds { is_subtracted(@rows, old @rows, unknown, row, source) }
 
   pivot = @rows[source].coefficients[unknown]
   multiplier = exact_quotient(@rows[row].coefficients[unknown], pivot, @limits)
@@ -124,7 +173,9 @@ fn Key.subtract(edit self, direction: Direction, unknown: Size, row: Size, sourc
   })
 }
 
-fn Key.divide(edit self, row: Size, divisor: Int) {
+fn Working.divide(edit self, row: Size, divisor: Int) {
+  claim if succeeds { is_divided(@rows, old @rows, row, divisor) }
+
   quotient = @rows[row].divided_by(@limits.admit(divisor), @limits)
   @rows[row] = quotient
   @steps.push(:divide(row, divisor, quotient))

@@ -1,5 +1,6 @@
 // Writes equations and answers as they'd appear on paper.
 import ./equations { Equation, Fraction }
+import ./method { is_solved }
 
 const letters: List<Text> = ["x", "y", "z", "w"]
 
@@ -33,6 +34,8 @@ pub fn aligned(rows: [Equation]) -> List<Text> {
 
 // Says what each unknown is, given the rows that back substitution ends with.
 pub fn solution(rows: [Equation]) -> Text {
+  proved require is_solved(rows)
+
   var parts = List.filled_by(rows.size, unknown => "{unknown_name(unknown, rows.size)} is free")
   for row in rows {
     unknown = row.leading_unknown() else continue

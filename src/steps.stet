@@ -35,3 +35,87 @@ pub spec fn follows(step: Step, rows: [Equation]) -> Bool {
       and s.difference.coefficients.get(s.unknown) == 0
   }
 }
+
+pub spec fn is_square(rows: [Equation]) -> Bool {
+  every i in 0..rows.size { rows[i].coefficients.size == rows.size }
+}
+
+pub spec fn has_absurd_row(rows: [Equation]) -> Bool {
+  any i in 0..rows.size { is_absurd(rows[i]) }
+}
+
+// Each row starts further right than the one above, until there are no unknowns left.
+pub spec fn is_staircase(rows: [Equation]) -> Bool {
+  every lower in 0..rows.size {
+    every upper in 0..lower {
+      indent(rows[upper]) < indent(rows[lower]) or not has_unknown(rows[lower])
+    }
+  }
+}
+
+// Elimination has reached this row and this unknown. The rows above are the top of a staircase,
+// and the earlier unknowns are gone from the rest.
+spec fn is_cleared(rows: [Equation], top: Int, unknown: Int) -> Bool {
+  (every i in 0..rows.size { (indent(rows[i]) < unknown) == (i < top) })
+    and every lower in 0..rows.size {
+      every upper in 0..lower { indent(rows[upper]) < indent(rows[lower]) or lower >= top }
+    }
+}
+
+// Back substitution has come up as far as this row. From there down, each row's first unknown has
+// a coefficient of 1, and is in no other row.
+spec fn is_solved_from(rows: [Equation], first: Int) -> Bool {
+  is_square(rows) and is_staircase(rows) and every i in 0..rows.size {
+    if i >= first and has_unknown(rows[i]) {
+      every j in 0..rows.size {
+        rows[j].coefficients[indent(rows[i])] == if j == i { 1 } else { 0 }
+      }
+    }
+  }
+}
+
+// Each row gives one unknown in terms of free ones, which no row leads with, or else says 0 = 0.
+pub spec fn is_solved(rows: [Equation]) -> Bool {
+  is_solved_from(rows, 0) and not has_absurd_row(rows)
+}
+
+// What a subtraction does to the rows: only `row` changes, and only where `source` has an unknown.
+spec fn is_subtracted(
+  rows: [Equation],
+  before: [Equation],
+  unknown: Size,
+  row: Size,
+  source: Size,
+) -> Bool {
+  is_square(rows)
+    and is_square(before)
+    and rows.size == before.size
+    and row < rows.size
+    and source < rows.size
+    and unknown < rows.size
+    and (every i in 0..rows.size { i == row or rows[i] == before[i] })
+    and rows[row].coefficients[unknown] == 0
+    and (every u in 0..rows.size {
+      before[source].coefficients[u] != 0
+        or rows[row].coefficients[u] == before[row].coefficients[u]
+    })
+    and if indent(before[row]) < indent(before[source]) {
+      indent(rows[row]) == indent(before[row])
+    } else {
+      indent(rows[row]) >= indent(before[source])
+    }
+}
+
+// What a division does to the rows: only `row` changes, and it keeps the same unknowns.
+spec fn is_divided(rows: [Equation], before: [Equation], row: Size, divisor: Int) -> Bool {
+  is_square(rows)
+    and is_square(before)
+    and rows.size == before.size
+    and row < rows.size
+    and (every i in 0..rows.size { i == row or rows[i] == before[i] })
+    and indent(rows[row]) == indent(before[row])
+    and every u in 0..rows.size {
+      (rows[row].coefficients[u] == 0) == (before[row].coefficients[u] == 0)
+        and (rows[row].coefficients[u] == 1) == (before[row].coefficients[u] == divisor)
+    }
+}
