@@ -48,8 +48,8 @@ pub type Key {
   claim every equation in @problem { is_kind(equation, @limits) }
   claim every step in @steps { is_kind_step(step, @limits) }
   claim every equation in @rows { is_kind(equation, @limits) }
-  // Each step follows from the rows before it, and the steps lead from the problem to the last
-  // rows.
+  // Each step is the one that the method calls for, and follows from the rows before it.
+  claim every i, step in @steps { is_called_for(step, rows_after(@problem, @steps[..i])) }
   claim every i, step in @steps { follows(step, rows_after(@problem, @steps[..i])) }
   claim @rows == rows_after(@problem, @steps)
   // The working neither loses a solution of the problem nor makes one up.
@@ -70,6 +70,7 @@ type Working { limits: Limits, problem: List<Equation>, steps: List<Step>, rows:
   claim every equation in @problem { is_kind(equation, @limits) }
   claim every step in @steps { is_kind_step(step, @limits) }
   claim every equation in @rows { is_kind(equation, @limits) }
+  claim every i, step in @steps { is_called_for(step, rows_after(@problem, @steps[..i])) }
   claim every i, step in @steps { follows(step, rows_after(@problem, @steps[..i])) }
   claim @rows == rows_after(@problem, @steps)
   claim every point: Point { all_hold(@rows, point) == all_hold(@problem, point) }
@@ -107,6 +108,7 @@ fn Working.eliminate(edit self) {
   for unknown in 0..@rows.size {
     invariant @problem == old @problem and @limits == old @limits
     invariant 0 <= top <= unknown and is_cleared(@rows, top, unknown)
+    invariant not has_absurd_row(@rows)
 
     // If none of the remaining rows has this unknown, it's free.
     distance = @rows[top..].find_where(row => row.coefficients[unknown] != 0) else continue
@@ -114,6 +116,7 @@ fn Working.eliminate(edit self) {
     for row in top + 1..@rows.size {
       invariant @problem == old @problem and @limits == old @limits
       invariant is_cleared(@rows, top, unknown) and indent(@rows[top]) == unknown
+      invariant not has_absurd_row(@rows)
       invariant every i in top + 1..row { indent(@rows[i]) > unknown }
 
       if @rows[row].coefficients[unknown] == 0 { continue }
@@ -149,6 +152,7 @@ fn Working.substitute_back(edit self) {
 }
 
 fn Working.swap(edit self, upper: Size, lower: Size) {
+  proved require not has_absurd_row(@rows) and calls_for_swap(@rows, upper, lower)
   claim upper < @rows.size and lower < @rows.size and @rows == (old @rows).swapped(upper, lower)
 
   @rows.swap(upper, lower)
@@ -159,6 +163,11 @@ type Direction = forward | backward
 
 fn Working.subtract(edit self, direction: Direction, unknown: Size, row: Size, source: Size) {
   require row != source
+  proved require not has_absurd_row(@rows) and match direction {
+    :forward => calls_for_elimination(@rows, unknown, row, source)
+    :backward => calls_for_substitution(@rows, unknown, row, source)
+  }
+
   claim if succeeds { is_subtracted(@rows, old @rows, unknown, row, source) }
 
   pivot = @rows[source].coefficients[unknown]
@@ -174,6 +183,7 @@ fn Working.subtract(edit self, direction: Direction, unknown: Size, row: Size, s
 }
 
 fn Working.divide(edit self, row: Size, divisor: Int) {
+  proved require not has_absurd_row(@rows) and calls_for_division(@rows, row, divisor)
   claim if succeeds { is_divided(@rows, old @rows, row, divisor) }
 
   quotient = @rows[row].divided_by(@limits.admit(divisor), @limits)

@@ -79,6 +79,54 @@ pub spec fn is_solved(rows: [Equation]) -> Bool {
   is_solved_from(rows, 0) and not has_absurd_row(rows)
 }
 
+// The taught method takes this step next.
+pub spec fn is_called_for(step: Step, rows: [Equation]) -> Bool {
+  opaque
+  is_square(rows) and not has_absurd_row(rows) and match step {
+    :swap(upper, lower, _, _) => calls_for_swap(rows, upper, lower)
+    :eliminate(s) => calls_for_elimination(rows, s.unknown, s.row, s.source)
+    :divide(row, divisor, _) => calls_for_division(rows, row, divisor)
+    :substitute(s) => calls_for_substitution(rows, s.unknown, s.row, s.source)
+  }
+}
+
+// The swap is forced: elimination has reached the upper row, which lacks the next unknown, and the
+// lower row is the first that has it.
+spec fn calls_for_swap(rows: [Equation], upper: Size, lower: Size) -> Bool {
+  if not (upper < lower < rows.size) { return false }
+  unknown = indent(rows[lower])
+  is_cleared(rows, upper, unknown) and every i in upper..lower { indent(rows[i]) > unknown }
+}
+
+// Elimination has reached the source, and the row is the first below it that still has its unknown.
+spec fn calls_for_elimination(rows: [Equation], unknown: Size, row: Size, source: Size) -> Bool {
+  source < row < rows.size
+    and unknown < rows.size
+    and is_cleared(rows, source, unknown)
+    and indent(rows[source]) == unknown
+    and indent(rows[row]) == unknown
+    and every i in source + 1..row { indent(rows[i]) > unknown }
+}
+
+// Back substitution has reached the row, and the divisor is its first coefficient, which isn't 1.
+spec fn calls_for_division(rows: [Equation], row: Size, divisor: Int) -> Bool {
+  row < rows.size
+    and is_solved_from(rows, row + 1)
+    and rows[row].coefficients.get(indent(rows[row])) == divisor
+    and divisor != 1
+}
+
+// The source has been solved for its unknown, and the row is the nearest above that still has it.
+spec fn calls_for_substitution(rows: [Equation], unknown: Size, row: Size, source: Size) -> Bool {
+  row < source < rows.size
+    and unknown < rows.size
+    and is_solved_from(rows, source + 1)
+    and indent(rows[source]) == unknown
+    and rows[source].coefficients[unknown] == 1
+    and rows[row].coefficients[unknown] != 0
+    and every i in row + 1..source { rows[i].coefficients[unknown] == 0 }
+}
+
 // What a subtraction does to the rows: only `row` changes, and only where `source` has an unknown.
 spec fn is_subtracted(
   rows: [Equation],
@@ -118,4 +166,24 @@ spec fn is_divided(rows: [Equation], before: [Equation], row: Size, divisor: Int
       (rows[row].coefficients[u] == 0) == (before[row].coefficients[u] == 0)
         and (rows[row].coefficients[u] == 1) == (before[row].coefficients[u] == divisor)
     }
+}
+
+// Which kind of step this is, and the rows that it names.
+spec fn move_of(step: Step) -> (Int, Int, Int) {
+  match step {
+    :swap(upper, lower, _, _) => (0, upper, lower)
+    :eliminate(s) => (1, s.row, s.source)
+    :divide(row, _, _) => (2, row, row)
+    :substitute(s) => (3, s.row, s.source)
+  }
+}
+
+// The method leaves no choices: the rows alone decide which move comes next.
+pub proof fn one_move_is_called_for(a: Step, b: Step, rows: [Equation]) {
+  require is_called_for(a, rows), is_called_for(b, rows)
+  claim move_of(a) == move_of(b)
+
+  unfold is_called_for(a, rows)
+  unfold is_called_for(b, rows)
+  cases a, b
 }
