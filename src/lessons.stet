@@ -1,5 +1,6 @@
 // What the teacher asks of a problem, and whether a worked key delivers it.
-import ./method { Key }
+import ./method { Key, has_absurd_row }
+import ./solutions { are_free, free_unknowns, has_no_solution, has_one_solution }
 
 pub type SystemSize = Int where it >= 2, "must be at least 2"
 
@@ -62,8 +63,27 @@ pub fn Tally.of(key: Key) -> Tally {
   tally
 }
 
+// The problem has the solutions that these lessons promise.
+pub spec fn has_promised_solutions(key: Key, lessons: Lessons) -> Bool {
+  opaque
+  if lessons.contradictions > 0 { return has_no_solution(key.problem) }
+  free = free_unknowns(key.rows)
+  free.size == lessons.free_variables
+    and are_free(free, key.problem)
+    and (lessons.free_variables > 0 or has_one_solution(key.problem))
+}
+
 // Returns the lessons that a student meets in this working.
 pub fn Lessons.of(key: Key) -> Lessons {
+  claim has_promised_solutions(key, result)
+
+  proof if has_absurd_row(key.rows) {
+    solutions.contradiction_has_no_solution(key)
+  } else {
+    solutions.solved_rows_give_the_solutions(key)
+    solutions.each_empty_row_frees_an_unknown(key.rows)
+  }
+
   Lessons {
     // Moving 0 = 0 out of the way teaches nothing, so that isn't a forced swap.
     swaps: key.steps.count(step => step is :swap(_, _, _, lowered) and lowered.unknown_count() > 0),

@@ -5,7 +5,7 @@ import ./duplicates {
   Fingerprint, are_duplicates, fingerprint, in_proportion, is_fingerprint_of, lowest_terms,
 }
 import ./equations { Equation, Limits, Positive }
-import ./lessons { Exercise }
+import ./lessons { Exercise, has_promised_solutions }
 import ./method { Key }
 
 // Drafts start with multipliers up to this size, which gives varied problems that are easy to work.
@@ -28,7 +28,10 @@ pub type Shortfall =
   | gave_up(exercise: Exercise, full_sheets: Int)
 
 pub spec fn fits(key: Key, exercise: Exercise, limits: Limits) -> Bool {
-  key.limits == limits and exercise.is_met_by(key) and has_no_shortcut(key.problem, exercise)
+  key.limits == limits
+    and exercise.is_met_by(key)
+    and has_no_shortcut(key.problem, exercise)
+    and has_promised_solutions(key, exercise.lessons)
 }
 
 // Nothing can be read off the problem before it's worked, unless the lessons force that.
