@@ -16,3 +16,21 @@ proof fn terms_subtract(a: [Int], b: [Int], difference: [Int], point: Point, cou
 
   if count > 0 { terms_subtract(a, b, difference, point, count - 1) }
 }
+
+proof fn cancelling_leaves_no_disguise(dividend: Int, divisor: Int, fraction: Fraction) {
+  require dividend > Int.min_value(), divisor > Int.min_value(), divisor != 0
+  require fraction.numerator * (dividend.gcd(divisor) * divisor.sign()) == dividend
+  require fraction.denominator * (dividend.gcd(divisor) * divisor.sign()) == divisor
+  claim is_genuine(fraction)
+
+  if fraction.numerator % fraction.denominator == 0 {
+    common = dividend.gcd(divisor)
+    size = fraction.denominator * common
+    whole = fraction.numerator / fraction.denominator
+    prove size == divisor or size == -divisor
+    prove dividend == whole * size or dividend == -whole * size
+    prove dividend % size == 0
+    prove divisor % size == 0
+    prove common % size == 0
+  }
+}

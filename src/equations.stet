@@ -15,6 +15,11 @@ pub data Fraction { numerator: Int, denominator: Positive = 1 }
 
 pub fn Fraction.is_whole(self) -> Bool { @denominator == 1 }
 
+// It isn't a whole number in disguise, such as 4/2.
+pub spec fn is_genuine(fraction: Fraction) -> Bool {
+  fraction.denominator == 1 or fraction.numerator % fraction.denominator != 0
+}
+
 // There's one coefficient for each unknown. The constant is a fraction only once the equation has
 // been solved for its unknown.
 pub data Equation { coefficients: List<Int>, constant: Fraction }
@@ -217,6 +222,7 @@ pub fn Equation.divided_by(self, divisor: Int, limits: Limits) -> Equation {
   denominator = exact_quotient(divisor, common, limits)
   if denominator > limits.max_denominator { fail Ugliness.over_limit }
   quotient = Equation { coefficients, constant: Fraction { numerator, denominator } }
+  proof cancelling_leaves_no_disguise(@constant.numerator, divisor, quotient.constant)
   prove every point: Point { holds(quotient, point) == holds(self, point) } by {
     terms_scale(quotient.coefficients, @coefficients, divisor, point, @coefficients.size)
     spec left = left_side(quotient, point) * denominator

@@ -1,6 +1,8 @@
 // What the teacher asks of a problem, and whether a worked key delivers it.
 import ./method { Key, has_absurd_row }
-import ./solutions { are_free, free_unknowns, has_no_solution, has_one_solution }
+import ./solutions {
+  are_free, free_unknowns, has_no_solution, has_one_solution, has_whole_solution,
+}
 
 pub type SystemSize = Int where it >= 2, "must be at least 2"
 
@@ -71,6 +73,7 @@ pub spec fn has_promised_solutions(key: Key, lessons: Lessons) -> Bool {
   free.size == lessons.free_variables
     and are_free(free, key.problem)
     and (lessons.free_variables > 0 or has_one_solution(key.problem))
+    and has_whole_solution(key.problem) == (lessons.fractions == 0)
 }
 
 // Returns the lessons that a student meets in this working.
@@ -81,6 +84,7 @@ pub fn Lessons.of(key: Key) -> Lessons {
     solutions.contradiction_has_no_solution(key)
   } else {
     solutions.solved_rows_give_the_solutions(key)
+    solutions.fraction_is_unavoidable(key)
     solutions.each_empty_row_frees_an_unknown(key.rows)
   }
 

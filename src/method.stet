@@ -2,7 +2,7 @@
 // choices, so a problem has exactly one worked key.
 import ./equations {
   Equation, Limits, Point, exact_quotient, has_unknown, holds, indent, is_absurd, is_difference,
-  is_kind, is_product, is_small,
+  is_genuine, is_kind, is_product, is_small,
 }
 
 part steps
@@ -57,6 +57,7 @@ pub type Key {
   // The working is finished: it has met a contradiction, or the answer can be read off its rows.
   claim is_square(@rows) and @rows.size == @problem.size
   claim has_absurd_row(@rows) or is_solved(@rows)
+  claim every equation in @rows { is_genuine(equation.constant) }
 
 pub fn Key.has_contradiction(self) -> Bool {
   claim result == has_absurd_row(@rows)
@@ -75,6 +76,7 @@ type Working { limits: Limits, problem: List<Equation>, steps: List<Step>, rows:
   claim @rows == rows_after(@problem, @steps)
   claim every point: Point { all_hold(@rows, point) == all_hold(@problem, point) }
   claim is_square(@rows) and @rows.size == @problem.size
+  claim every equation in @rows { is_genuine(equation.constant) }
   claim every method { @problem == old @problem and @limits == old @limits }
 
 // Works a problem as a student would, and fails with an Ugliness if the working gets ugly.

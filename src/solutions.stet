@@ -21,6 +21,11 @@ pub spec fn has_one_solution(problem: [Equation]) -> Bool {
   }
 }
 
+pub spec fn has_whole_solution(problem: [Equation]) -> Bool {
+  opaque
+  any point: Point { point.denominator == 1 and all_hold(problem, point) }
+}
+
 // These unknowns can be given any values, and each choice settles all the others.
 pub spec fn are_free(unknowns: [Int], problem: [Equation]) -> Bool {
   opaque
@@ -101,6 +106,28 @@ pub proof fn solved_rows_give_the_solutions(key: Key) {
   unfold are_free(free, key.problem)
   unfold has_no_solution(key.problem)
   unfold has_one_solution(key.problem)
+}
+
+// A fraction in the last rows is unavoidable, whatever the free variables are.
+pub proof fn fraction_is_unavoidable(key: Key) {
+  require is_solved(key.rows)
+  claim has_whole_solution(key.problem) == every row in key.rows { row.constant.is_whole() }
+
+  unfold has_whole_solution(key.problem)
+  if every row in key.rows { row.constant.is_whole() } {
+    completion_is_a_solution(key.rows, origin())
+    completion_is_whole(key.rows, key.rows.size)
+  } else {
+    prove every point: Point {
+      every i in 0..key.rows.size {
+        if point.denominator == 1 and holds(key.rows[i], point) { key.rows[i].constant.is_whole() }
+      }
+    } by {
+      if point.denominator == 1 and holds(key.rows[i], point) {
+        whole_point_has_whole_sum(key.rows[i], point)
+      }
+    }
+  }
 }
 
 pub proof fn each_empty_row_frees_an_unknown(rows: [Equation]) {
@@ -311,4 +338,21 @@ proof fn completion_is_a_solution(rows: [Equation], choice: Point) {
   claim all_hold(rows, point) and agree_on(free_unknowns(rows), choice, point)
 
   completion_holds(rows, choice, rows.size)
+}
+
+proof fn completion_is_whole(rows: [Equation], count: Int) {
+  require 0 <= count <= rows.size, every row in rows { row.constant.is_whole() }
+  claim completed(origin(), rows, count).denominator == 1
+
+  if count > 0 {
+    completion_is_whole(rows, count - 1)
+    if has_unknown(rows[count - 1]) {
+      unfold settled(completed(origin(), rows, count - 1), rows[count - 1])
+    }
+  }
+}
+
+proof fn whole_point_has_whole_sum(row: Equation, point: Point) {
+  require point.denominator == 1, holds(row, point)
+  claim row.constant.numerator % row.constant.denominator == 0
 }
