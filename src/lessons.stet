@@ -1,5 +1,6 @@
 // What the teacher asks of a problem, and whether a worked key delivers it.
-import ./method { Key, has_absurd_row }
+import ./equations { has_unknown }
+import ./method { Key, Step, calls_for_swap, follows, has_absurd_row, is_called_for, rows_after }
 import ./solutions {
   are_free, free_unknowns, has_no_solution, has_one_solution, has_whole_solution,
 }
@@ -49,8 +50,15 @@ pub data Tally { swaps: Int, eliminations: Int, divisions: Int, substitutions: I
 
 pub fn Tally.total(self) -> Int { @swaps + @eliminations + @divisions + @substitutions }
 
+pub spec fn is_true_count(tally: Tally, steps: [Step]) -> Bool {
+  tally.swaps == steps.count(step => step is :swap(_, _, _, _))
+    and tally.eliminations == steps.count(step => step is :eliminate(_))
+    and tally.divisions == steps.count(step => step is :divide(_, _, _))
+    and tally.substitutions == steps.count(step => step is :substitute(_))
+}
+
 pub fn Tally.of(key: Key) -> Tally {
-  claim result.total() == key.steps.size
+  claim result.total() == key.steps.size and is_true_count(result, key.steps)
 
   var tally = Tally { swaps: 0, eliminations: 0, divisions: 0, substitutions: 0 }
   for step in key.steps {
@@ -63,6 +71,18 @@ pub fn Tally.of(key: Key) -> Tally {
   }
 
   tally
+}
+
+// The working has this many swaps, and each is forced: the student has reached a row that lacks
+// the next unknown. That row still has others, so the swap isn't just moving 0 = 0 out of the way.
+pub spec fn has_forced_swaps(key: Key, swaps: Int) -> Bool {
+  opaque
+  key.steps.count(step => step is :swap(_, _, _, _)) == swaps and every i, step in key.steps {
+    if step is :swap(upper, lower, _, _) {
+      rows = rows_after(key.problem, key.steps[..i])
+      calls_for_swap(rows, upper, lower) and has_unknown(rows[upper])
+    }
+  }
 }
 
 // The problem has the solutions that these lessons promise.
@@ -134,5 +154,47 @@ pub fn Exercise.tally(self) -> Tally {
 }
 
 pub fn Exercise.is_met_by(self, key: Key) -> Bool {
+  claim if result { has_forced_swaps(key, @lessons.swaps) }
+
+  proof swaps_are_forced(key)
   key.problem.size == @size and Lessons.of(key) == @lessons and Tally.of(key) == @tally()
+}
+
+// If no swap is left out of the lessons for moving 0 = 0, then they're all forced.
+proof fn swaps_are_forced(key: Key) {
+  spec swaps = key.steps.count(step => step is :swap(_, _, _, _))
+  claim if key.steps.count(step => step is :swap(_, _, _, lowered) and has_unknown(lowered))
+      == swaps {
+    has_forced_swaps(key, swaps)
+  }
+
+  if key.steps.count(step => step is :swap(_, _, _, lowered) and has_unknown(lowered)) != swaps {
+    return
+  }
+
+  every_swap_counts(key.steps)
+  prove every i, step in key.steps {
+    if step is :swap(upper, lower, _, _) {
+      rows = rows_after(key.problem, key.steps[..i])
+      calls_for_swap(rows, upper, lower) and has_unknown(rows[upper])
+    }
+  } by {
+    unfold is_called_for(step, rows_after(key.problem, key.steps[..i]))
+    unfold follows(step, rows_after(key.problem, key.steps[..i]))
+  }
+
+  unfold has_forced_swaps(key, swaps)
+}
+
+proof fn every_swap_counts(steps: [Step]) {
+  spec swaps = steps.count(step => step is :swap(_, _, _, _))
+  spec counted = steps.count(step => step is :swap(_, _, _, lowered) and has_unknown(lowered))
+  claim counted <= swaps
+  claim if counted == swaps {
+    every step in steps {
+      if step is :swap(_, _, _, lowered) { has_unknown(lowered) }
+    }
+  }
+
+  if steps.size > 0 { every_swap_counts(steps[..steps.size - 1]) }
 }

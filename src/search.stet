@@ -5,7 +5,7 @@ import ./duplicates {
   Fingerprint, are_duplicates, fingerprint, in_proportion, is_fingerprint_of, lowest_terms,
 }
 import ./equations { Equation, Limits, Positive }
-import ./lessons { Exercise, has_promised_solutions }
+import ./lessons { Exercise, Tally, has_forced_swaps, has_promised_solutions, is_true_count }
 import ./method { Key }
 
 // Drafts start with multipliers up to this size, which gives varied problems that are easy to work.
@@ -31,7 +31,14 @@ pub spec fn fits(key: Key, exercise: Exercise, limits: Limits) -> Bool {
   key.limits == limits
     and exercise.is_met_by(key)
     and has_no_shortcut(key.problem, exercise)
+    and has_forced_swaps(key, exercise.lessons.swaps)
     and has_promised_solutions(key, exercise.lessons)
+}
+
+pub spec fn are_equally_hard(a: Key, b: Key) -> Bool {
+  a.steps.size == b.steps.size and any tally: Tally {
+    is_true_count(tally, a.steps) and is_true_count(tally, b.steps)
+  }
 }
 
 // Nothing can be read off the problem before it's worked, unless the lessons force that.
@@ -106,11 +113,11 @@ pub fn make_sheets(request: Request) -> List<Sheet> {
     }
   }
 
-  // No student has more steps to work than another, on any problem.
+  // No student has more steps of any kind to work than another, on any problem.
   claim if succeeds {
     every a in result {
       every b in result {
-        every i in 0..exercises.size { a.keys[i].steps.size == b.keys[i].steps.size }
+        every i in 0..exercises.size { are_equally_hard(a.keys[i], b.keys[i]) }
       }
     }
   }

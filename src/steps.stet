@@ -90,9 +90,9 @@ pub spec fn is_called_for(step: Step, rows: [Equation]) -> Bool {
   }
 }
 
-// The swap is forced: elimination has reached the upper row, which lacks the next unknown, and the
-// lower row is the first that has it.
-spec fn calls_for_swap(rows: [Equation], upper: Size, lower: Size) -> Bool {
+// Elimination has reached the upper row, which lacks the next unknown, and the lower row is the
+// first that has it.
+pub spec fn calls_for_swap(rows: [Equation], upper: Size, lower: Size) -> Bool {
   if not (upper < lower < rows.size) { return false }
   unknown = indent(rows[lower])
   is_cleared(rows, upper, unknown) and every i in upper..lower { indent(rows[i]) > unknown }
