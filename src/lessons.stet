@@ -123,6 +123,8 @@ pub type Exercise { pub readonly size: SystemSize, pub readonly lessons: Lessons
 pub type Impossible = second_fraction | contradiction_with_answer | needs_size(Int)
 
 pub fn Exercise.new(size: SystemSize, lessons: Lessons) -> Exercise {
+  claim if succeeds { result.size == size and result.lessons == lessons }
+
   if lessons.fractions > 1 { fail Impossible.second_fraction }
   answer_lessons = lessons.fractions + lessons.free_variables + lessons.contradictions
   if lessons.contradictions > 0 and answer_lessons > 1 { fail Impossible.contradiction_with_answer }

@@ -30,6 +30,18 @@ Options is cli.Cli { problems as "PROBLEM", print as "--print" }
 const page_break = "\u{c}\n"
 
 fn request_for(options: Options) -> Request {
+  // The search is held to what the teacher asked for.
+  claim if succeeds {
+    result.limits.max_number == options.max_number
+      and result.limits.max_denominator == options.max_denominator
+      and result.sheets == options.sheets
+      and result.seed == options.set
+      and result.exercises.size == options.problems.size
+      and every i, exercise in result.exercises {
+        exercise.size == options.size and exercise.lessons == options.problems[i]
+      }
+  }
+
   var exercises = List<Exercise>()
   for wanted in options.problems {
     exercises.push(Exercise(options.size, wanted) catch e { fail Refusal { wanted, reason: e } })
@@ -88,6 +100,15 @@ fn report(exit_code: u8, message: Str) -> u8 {
 }
 
 fn main() -> u8 {
+  // Pages are printed only from a whole set, made for the teacher's request.
+  claim before search.make_sheets(made_for) {
+    any request_for(_) returned asked { asked == made_for }
+  }
+
+  claim before print_pages(printed, _) {
+    any search.make_sheets(_) returned made { made == printed }
+  }
+
   options = cli.read<Options>("worksheets") catch e { return cli.report(e) }
   request = request_for(options) catch refusal { return report(2, refusal.message()) }
   sheets = search.make_sheets(request) catch shortfall {

@@ -28,6 +28,21 @@ test "there are thirty sheets unless the teacher says otherwise" with scenarios 
   })
 }
 
+test "the other defaults are those in the README" with scenarios {
+  with_tool(() => {
+    spelled_out = "--size 3 --max-number 20 --max-denominator 4 --set 1 --print both"
+    expect run_command("fraction") == run_command("{spelled_out} fraction")
+  })
+}
+
+test "the README's example prints the problem that it shows" with scenarios {
+  with_tool(() => {
+    key = run_command("--sheets 1 --print keys swap+fraction").stdout
+    expect key.contains("Given                     R1:  -6x - 3y + 2z =   11\n")
+    expect key.contains("Answer: x = -7/3, y = 5, z = 6\n")
+  })
+}
+
 test "sheets and keys that are printed by separate runs belong together" with scenarios {
   with_tool(() => {
     sheets = run_command("--sheets 2 --print sheets fraction").stdout

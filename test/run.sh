@@ -11,3 +11,18 @@ code=0
 test "$code" = 1
 test ! -s out
 grep -qF 'filled only 4 of 5 sheets, and then found no new free problem within the limits' err
+
+# No problem at all fits these, so fewer sheets wouldn't help.
+code=0
+"$PROGRAM" --size 20 --max-number 1 plain > out 2> err || code=$?
+test "$code" = 1
+test ! -s out
+grep -q 'filled only 0 of 30 sheets, .*; raise --max-number or lower --size$' err
+
+# A set that couldn't be written isn't reported as a success.
+if [ -w /dev/full ]; then
+  code=0
+  "$PROGRAM" plain > /dev/full 2> err || code=$?
+  test "$code" = 3
+  grep -qF 'the output is incomplete' err
+fi
