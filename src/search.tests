@@ -53,6 +53,29 @@ test "the largest size gives up without drafting anything" {
   expect make_sheets(request(Int.max_value(), "plain", 1)) fails :too_large_to_try
 }
 
+test "the usual effort tries size 368, and no larger" {
+  effort = Request { exercises: [], sheets: 1, limits: usual_limits, seed: 1 }.effort
+  expect allowed_tries(exercise(368, "plain"), effort) == 1
+  expect allowed_tries(exercise(369, "plain"), effort) == 0
+}
+
+test "wide limits leave answers and multipliers within 8" (seed: Int) {
+  limits = Limits { max_number: 1_000_000, max_denominator: 1_000_000 }
+  wanted = Request { ..request(3, "plain swap+fraction free contradiction", 1), limits, seed }
+  for key in make_sheets(wanted)[0].keys {
+    // A contradiction stops early, so its other rows are working and not an answer.
+    for row in key.rows.filter(row => row.is_contradiction() or not key.has_contradiction()) {
+      expect row.constant.numerator.abs() <= 8 and row.constant.denominator <= 8
+    }
+
+    for step in key.steps {
+      if step is :eliminate(subtraction) | :substitute(subtraction) {
+        expect subtraction.multiplier.abs() <= 8
+      }
+    }
+  }
+}
+
 fn gives_away(lessons: Text, rows: Text) -> Bool {
   problem = matrix(rows)
   is_giveaway(problem, exercise(problem.size, lessons))

@@ -113,6 +113,27 @@ def check_shortcuts(problem, lessons):
         assert independent == 1 or not in_proportion(a, b), "two left sides are in proportion"
 
 
+def check_shape(lines, rows, tally, wanted):
+    """Checks the rules in NOTES.md that make a working the same shape in every set."""
+    size = len(rows)
+    rank = size - wanted["free"] - wanted["contradiction"]
+    expected = Counter(swap=wanted["swap"])
+    expected["elimination"] = sum(size - 1 - top for top in range(rank)) - wanted["swap"]
+    if not wanted["contradiction"]:
+        expected["division"] = rank - 1 or wanted["fraction"]
+        expected["substitution"] = sum(range(rank))
+        for at, row in enumerate(rows[:rank]):
+            assert row[at] == 1, "the free variables aren't the last unknowns"
+            assert all(row[rank:]), "an answer has a 0"
+            assert all(n.denominator == 1 for n in row[:-1]), "a free variable has a fraction"
+    assert tally == +expected, "the count doesn't follow from the size and the lessons"
+
+    for (purpose, _, upper, _), (_, _, lower, _) in zip(lines, lines[1:]):
+        if purpose == "Swap":
+            assert lower == upper + 1, "a swap isn't between neighbors"
+            assert upper > 0 or wanted["swap"] == rank - 1, "the first row is swapped needlessly"
+
+
 def check_key(key, problem, lessons, max_number, max_denominator):
     """Checks one problem's key, and returns its operations by kind."""
     heading, working, ending = key.strip("\n").split("\n\n")
@@ -133,6 +154,7 @@ def check_key(key, problem, lessons, max_number, max_denominator):
     assert check_answer(answer.removeprefix("  Answer: "), problem, rows) + Counter(swap=tally["swap"]) == wanted
     assert sum(n.denominator > 1 for n in numbers) == wanted["fraction"], "a stray fraction"
     assert sorted(heading.strip(" ()").split("+")) == sorted(lessons.split("+"))
+    check_shape(lines, rows, tally, wanted)
     return tally
 
 
