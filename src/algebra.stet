@@ -17,6 +17,7 @@ proof fn terms_subtract(a: [Int], b: [Int], difference: [Int], point: Point, cou
   if count > 0 { terms_subtract(a, b, difference, point, count - 1) }
 }
 
+// If the denominator divided the numerator, the two would have had a greater common factor.
 proof fn cancelling_leaves_no_disguise(dividend: Int, divisor: Int, fraction: Fraction) {
   require dividend > Int.min_value(), divisor > Int.min_value(), divisor != 0
   require fraction.numerator * (dividend.gcd(divisor) * divisor.sign()) == dividend
@@ -26,11 +27,6 @@ proof fn cancelling_leaves_no_disguise(dividend: Int, divisor: Int, fraction: Fr
   if fraction.numerator % fraction.denominator == 0 {
     common = dividend.gcd(divisor)
     size = fraction.denominator * common
-    whole = fraction.numerator / fraction.denominator
-    prove size == divisor or size == -divisor
-    prove dividend == whole * size or dividend == -whole * size
     prove dividend % size == 0
-    prove divisor % size == 0
-    prove common % size == 0
   }
 }

@@ -83,8 +83,6 @@ pub proof fn duplicates_share_a_fingerprint(
 
   if are_duplicates(a, b) {
     same_simplest_rows(a, b)
-    permutation_transitive(a_print, simplest_rows(a), simplest_rows(b))
-    permutation_transitive(a_print, simplest_rows(b), b_print)
     one_sorted_order(a_print, b_print)
   }
 }
@@ -93,7 +91,6 @@ pub proof fn duplicates_share_a_fingerprint(
 pub proof fn scaling_is_ignored(a: [Int], b: [Int]) {
   claim if in_proportion(a, b) { simplest(a) == simplest(b) }
 
-  unfold in_proportion(a, b)
   prove every ratio: Ratio {
     if is_scaled_by(a, b, ratio) { simplest(a) == simplest(b) }
   } by {

@@ -169,34 +169,4 @@ proof fn swaps_are_forced(key: Key) {
       == swaps {
     has_forced_swaps(key, swaps)
   }
-
-  if key.steps.count(step => step is :swap(_, _, _, lowered) and has_unknown(lowered)) != swaps {
-    return
-  }
-
-  every_swap_counts(key.steps)
-  prove every i, step in key.steps {
-    if step is :swap(upper, lower, _, _) {
-      rows = rows_after(key.problem, key.steps[..i])
-      calls_for_swap(rows, upper, lower) and has_unknown(rows[upper])
-    }
-  } by {
-    unfold is_called_for(step, rows_after(key.problem, key.steps[..i]))
-    unfold follows(step, rows_after(key.problem, key.steps[..i]))
-  }
-
-  unfold has_forced_swaps(key, swaps)
-}
-
-proof fn every_swap_counts(steps: [Step]) {
-  spec swaps = steps.count(step => step is :swap(_, _, _, _))
-  spec counted = steps.count(step => step is :swap(_, _, _, lowered) and has_unknown(lowered))
-  claim counted <= swaps
-  claim if counted == swaps {
-    every step in steps {
-      if step is :swap(_, _, _, lowered) { has_unknown(lowered) }
-    }
-  }
-
-  if steps.size > 0 { every_swap_counts(steps[..steps.size - 1]) }
 }

@@ -110,15 +110,12 @@ fn Working.eliminate(edit self) {
   for unknown in 0..@rows.size {
     invariant @problem == old @problem and @limits == old @limits
     invariant 0 <= top <= unknown and is_cleared(@rows, top, unknown)
-    invariant not has_absurd_row(@rows)
 
     // If none of the remaining rows has this unknown, it's free.
     distance = @rows[top..].find_where(row => row.coefficients[unknown] != 0) else continue
     if distance > 0 { @swap(top, top + distance) }
     for row in top + 1..@rows.size {
-      invariant @problem == old @problem and @limits == old @limits
       invariant is_cleared(@rows, top, unknown) and indent(@rows[top]) == unknown
-      invariant not has_absurd_row(@rows)
       invariant every i in top + 1..row { indent(@rows[i]) > unknown }
 
       if @rows[row].coefficients[unknown] == 0 { continue }
@@ -136,14 +133,13 @@ fn Working.substitute_back(edit self) {
   claim if succeeds { is_solved(@rows) }
 
   for source in reverse 0..@rows.size {
-    invariant @problem == old @problem and @limits == old @limits
-    invariant is_solved_from(@rows, source) and not has_absurd_row(@rows)
+    // The solved part of the staircase grows by a row each time.
+    invariant is_solved_from(@rows, source)
 
     unknown = @rows[source].leading_unknown() else continue
     leading = @rows[source].coefficients[unknown]
     if leading != 1 { @divide(source, leading) }
     for row in reverse 0..source {
-      invariant @problem == old @problem and @limits == old @limits
       invariant is_solved_from(@rows, source + 1) and not has_absurd_row(@rows)
       invariant indent(@rows[source]) == unknown and @rows[source].coefficients[unknown] == 1
       invariant every i in row..source { @rows[i].coefficients[unknown] == 0 }

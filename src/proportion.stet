@@ -31,13 +31,6 @@ pub spec fn simplest(numbers: [Int]) -> [Int] {
   if common == 0 { numbers } else { numbers.map(n => n / common * leading_sign(numbers)) }
 }
 
-proof fn sum_is_multiple(a: Int, b: Int, factor: Int) {
-  require a >= 0, b >= 0, factor > 0, b % factor == 0
-  claim ((a + b) % factor == 0) == (a % factor == 0)
-
-  division_is_unique(a + b, factor, a / factor + b / factor, a % factor)
-}
-
 // The numbers that divide both are just those that divide their greatest common divisor.
 proof fn euclid_has_common_divisors(a: Int, b: Int, factor: Int) {
   require a >= 0, b >= 0, factor > 0
@@ -47,10 +40,8 @@ proof fn euclid_has_common_divisors(a: Int, b: Int, factor: Int) {
   if a == 0 or b == 0 { return }
   if a >= b {
     euclid_has_common_divisors(a - b, b, factor)
-    if b % factor == 0 { sum_is_multiple(a - b, b, factor) }
   } else {
     euclid_has_common_divisors(a, b - a, factor)
-    if a % factor == 0 { sum_is_multiple(b - a, a, factor) }
   }
 }
 
@@ -64,9 +55,6 @@ proof fn gcd_is_euclid(a: Int, b: Int) {
   euclid_has_common_divisors(a, magnitude(b), ours)
   euclid_has_common_divisors(a, magnitude(b), theirs)
   prove ours <= Int.max_value()
-  prove b % ours == 0
-  prove theirs % ours == 0
-  prove ours % theirs == 0
 }
 
 proof fn common_factor_divides(numbers: [Int], factor: Int) {
@@ -119,7 +107,6 @@ proof fn simplest_ignores_ratio(a: [Int], b: [Int], ratio: Ratio) {
   if common_factor(a) == 0 { return }
   common_factor_divides(a, common_factor(a))
   common_factor_divides(b, common_factor(b))
-  prove a.find_where(n => n != 0) == b.find_where(n => n != 0)
   prove (leading_sign(a) == leading_sign(b)) == ((ratio.p > 0) == (ratio.q > 0))
   prove every i in 0..a.size { simplest(a)[i] == simplest(b)[i] } by {
     quotients_agree(a[i], b[i], common_factor(a), common_factor(b), ratio)
@@ -135,44 +122,19 @@ pub spec fn is_fingerprint_of(print: Fingerprint, problem: [Equation]) -> Bool {
   print.sorted((x, y) => x < y) and is_permutation(print, simplest_rows(problem))
 }
 
-proof fn three_lists_are_ordered(a: List<Int>, b: List<Int>, c: List<Int>) {
-  claim not a < c or a < b or b < c
-}
-
-proof fn two_lists_are_ordered(a: List<Int>, b: List<Int>) {
-  claim not (a < b and b < a)
-  claim a < b or b < a or a == b
-}
-
 proof fn lists_are_ordered(lists: [List<Int>]) {
   claim is_strict_weak_order(lists, (x, y) => x < y)
-
-  prove every a in lists {
-    every b in lists { not (a < b and b < a) }
-  } by {
-    two_lists_are_ordered(a, b)
-  }
-
-  prove every a in lists {
-    every b in lists {
-      every c in lists { not a < c or a < b or b < c }
-    }
-  } by {
-    three_lists_are_ordered(a, b, c)
-  }
 }
 
 proof fn same_simplest_rows(a: [Equation], b: [Equation]) {
   require are_duplicates(a, b)
   claim is_permutation(simplest_rows(a), simplest_rows(b))
 
-  unfold are_duplicates(a, b)
   prove every reordered: List<Equation> {
     if is_permutation(reordered, a) and is_rescaled(reordered, b) {
       is_permutation(simplest_rows(a), simplest_rows(b))
     }
   } by {
-    permutation_map(reordered, a, row => simplest(numbers_of(row)))
     prove every i in 0..b.size { simplest_rows(reordered)[i] == simplest_rows(b)[i] } by {
       scaling_is_ignored(numbers_of(reordered[i]), numbers_of(b[i]))
     }
@@ -184,10 +146,4 @@ proof fn same_simplest_rows(a: [Equation], b: [Equation]) {
 proof fn one_sorted_order(a: Fingerprint, b: Fingerprint) {
   require is_permutation(a, b), a.sorted((x, y) => x < y), b.sorted((x, y) => x < y)
   claim a == b
-
-  prove every i in 1..b.size { b[i - 1] < b[i] or b[i - 1] == b[i] } by {
-    two_lists_are_ordered(b[i - 1], b[i])
-  }
-
-  permutation_sorted(a, b, (x, y) => x < y)
 }

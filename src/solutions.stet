@@ -1,5 +1,6 @@
 // What solutions a problem has, and the proof that its key's last rows show which. Only claims use
-// this. The definitions speak of the problem alone, so a mistake in the method can't change them.
+// this. The kinds of solution are defined from the problem alone, so a mistake in the method can't
+// change what they mean.
 import ./equations {
   Equation, Point, has_unknown, holds, indent, is_absurd, left_side, sum_of_terms,
 }
@@ -72,10 +73,10 @@ pub proof fn contradiction_has_no_solution(key: Key) {
   } by {
     if not has_unknown(key.rows[i]) { empty_row_is_zero(key.rows[i], point) }
   }
-
-  unfold has_no_solution(key.problem)
 }
 
+// Settling each row in turn completes any choice of the free unknowns to a solution. And each row
+// decides its own unknown, so there's no second way to complete it.
 pub proof fn solved_rows_give_the_solutions(key: Key) {
   require is_solved(key.rows)
   claim are_free(free_unknowns(key.rows), key.problem) and not has_no_solution(key.problem)
@@ -113,20 +114,9 @@ pub proof fn fraction_is_unavoidable(key: Key) {
   require is_solved(key.rows)
   claim has_whole_solution(key.problem) == every row in key.rows { row.constant.is_whole() }
 
-  unfold has_whole_solution(key.problem)
   if every row in key.rows { row.constant.is_whole() } {
     completion_is_a_solution(key.rows, origin())
     completion_is_whole(key.rows, key.rows.size)
-  } else {
-    prove every point: Point {
-      every i in 0..key.rows.size {
-        if point.denominator == 1 and holds(key.rows[i], point) { key.rows[i].constant.is_whole() }
-      }
-    } by {
-      if point.denominator == 1 and holds(key.rows[i], point) {
-        whole_point_has_whole_sum(key.rows[i], point)
-      }
-    }
   }
 }
 
@@ -135,9 +125,9 @@ pub proof fn each_empty_row_frees_an_unknown(rows: [Equation]) {
   claim free_unknowns(rows).size == rows.count(row => not has_unknown(row))
 
   count_led(rows, rows.size)
-  prove rows[..rows.size] == rows
 }
 
+// No two rows of a staircase lead with the same unknown, so each that has one uses up another.
 proof fn count_led(rows: [Equation], count: Int) {
   require is_solved(rows), 0 <= count <= rows.size
   claim range_list(0, rows.size).count(unknown => not is_led(unknown, rows[..count]))
@@ -146,23 +136,11 @@ proof fn count_led(rows: [Equation], count: Int) {
   if count == 0 { return }
   last = count - 1
   count_led(rows, last)
-  prove rows[..count] == rows[..last] + [rows[last]]
-  prove every unknown in 0..rows.size {
-    is_led(unknown, rows[..count])
-      == (is_led(unknown, rows[..last]) or unknown == indent(rows[last]))
-  }
 
   if has_unknown(rows[last]) {
-    prove not is_led(indent(rows[last]), rows[..last])
     count_differs_at(
       range_list(0, rows.size),
       indent(rows[last]),
-      unknown => not is_led(unknown, rows[..count]),
-      unknown => not is_led(unknown, rows[..last]),
-    )
-  } else {
-    count_same(
-      range_list(0, rows.size),
       unknown => not is_led(unknown, rows[..count]),
       unknown => not is_led(unknown, rows[..last]),
     )
@@ -171,16 +149,9 @@ proof fn count_led(rows: [Equation], count: Int) {
 
 spec fn origin() -> Point { Point { numerators: [], denominator: 1 } }
 
-proof fn zero_terms(coefficients: [Int], point: Point, count: Int) {
-  require every n in coefficients { n == 0 }
-  claim sum_of_terms(coefficients, point, count) == 0
-}
-
 proof fn empty_row_is_zero(row: Equation, point: Point) {
   require not has_unknown(row)
   claim holds(row, point) == (row.constant.numerator == 0)
-
-  zero_terms(row.coefficients, point, row.coefficients.size)
 }
 
 // Apart from one unknown, the points agree on all those that have a term.
@@ -217,10 +188,6 @@ proof fn row_decides_its_unknown(row: Equation, unknown: Int, a: Point, b: Point
   claim agree_at(unknown, a, b)
 
   terms_differ_by_one(row.coefficients, unknown, a, b, row.coefficients.size)
-  prove (left_side(row, a) * b.denominator - left_side(row, b) * a.denominator)
-      * row.constant.denominator
-    == 0
-  unfold agree_at(unknown, a, b)
 }
 
 proof fn row_ignores_other_unknown(row: Equation, unknown: Int, a: Point, b: Point) {
@@ -230,16 +197,12 @@ proof fn row_ignores_other_unknown(row: Equation, unknown: Int, a: Point, b: Poi
   claim holds(row, b)
 
   terms_differ_by_one(row.coefficients, unknown, a, b, row.coefficients.size)
-  prove (left_side(row, b) * row.constant.denominator - row.constant.numerator * b.denominator)
-      * a.denominator
-    == 0
 }
 
 proof fn free_unknowns_decide(rows: [Equation], a: Point, b: Point) {
   require is_solved(rows), all_hold(rows, a), all_hold(rows, b), agree_on(free_unknowns(rows), a, b)
   claim agree_on(range_list(0, rows.size), a, b)
 
-  prove every unknown in 0..rows.size { is_led(unknown, rows) or agree_at(unknown, a, b) }
   prove every i in 0..rows.size {
     if has_unknown(rows[i]) { agree_at(indent(rows[i]), a, b) }
   } by {
@@ -274,8 +237,6 @@ proof fn settling_solves_the_row(point: Point, row: Equation) {
   unfold settled(point, row)
   prove every other in 0..row.coefficients.size {
     other == indent(row) or agree_at(other, point, next)
-  } by {
-    unfold agree_at(other, point, next)
   }
 
   terms_differ_by_one(row.coefficients, indent(row), point, next, row.coefficients.size)
@@ -289,18 +250,6 @@ spec fn completed(choice: Point, rows: [Equation], count: Int) -> Point {
   if count == 0 { return choice }
   point = completed(choice, rows, count - 1)
   if has_unknown(rows[count - 1]) { settled(point, rows[count - 1]) } else { point }
-}
-
-proof fn agreement_is_transitive(unknown: Int, a: Point, b: Point, c: Point) {
-  require agree_at(unknown, a, b), agree_at(unknown, b, c)
-  claim agree_at(unknown, a, c)
-
-  unfold agree_at(unknown, a, b)
-  unfold agree_at(unknown, b, c)
-  unfold agree_at(unknown, a, c)
-  prove (numerator(a, unknown) * c.denominator - numerator(c, unknown) * a.denominator)
-      * b.denominator
-    == 0
 }
 
 proof fn completion_holds(rows: [Equation], choice: Point, count: Int) {
@@ -323,12 +272,6 @@ proof fn completion_holds(rows: [Equation], choice: Point, count: Int) {
   prove every i in 0..count - 1 { holds(rows[i], point) } by {
     row_ignores_other_unknown(rows[i], indent(row), before, point)
   }
-
-  prove every unknown in 0..rows.size {
-    if not is_led(unknown, rows) { agree_at(unknown, choice, point) }
-  } by {
-    agreement_is_transitive(unknown, choice, before, point)
-  }
 }
 
 proof fn completion_is_a_solution(rows: [Equation], choice: Point) {
@@ -344,15 +287,5 @@ proof fn completion_is_whole(rows: [Equation], count: Int) {
   require 0 <= count <= rows.size, every row in rows { row.constant.is_whole() }
   claim completed(origin(), rows, count).denominator == 1
 
-  if count > 0 {
-    completion_is_whole(rows, count - 1)
-    if has_unknown(rows[count - 1]) {
-      unfold settled(completed(origin(), rows, count - 1), rows[count - 1])
-    }
-  }
-}
-
-proof fn whole_point_has_whole_sum(row: Equation, point: Point) {
-  require point.denominator == 1, holds(row, point)
-  claim row.constant.numerator % row.constant.denominator == 0
+  if count > 0 { completion_is_whole(rows, count - 1) }
 }

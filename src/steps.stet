@@ -182,8 +182,4 @@ spec fn move_of(step: Step) -> (Int, Int, Int) {
 pub proof fn one_move_is_called_for(a: Step, b: Step, rows: [Equation]) {
   require is_called_for(a, rows), is_called_for(b, rows)
   claim move_of(a) == move_of(b)
-
-  unfold is_called_for(a, rows)
-  unfold is_called_for(b, rows)
-  cases a, b
 }
