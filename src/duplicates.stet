@@ -97,3 +97,19 @@ pub proof fn scaling_is_ignored(a: [Int], b: [Int]) {
     simplest_ignores_ratio(a, b, ratio)
   }
 }
+
+// A definition that matched nothing would make "no duplicates" true of any set. This one matches
+// every reordering of a problem, and every rescaling.
+pub proof fn disguises_are_duplicates(a: [Equation], b: [Equation], ratios: [Ratio]) {
+  claim if is_permutation(b, a) { are_duplicates(a, b) }
+  claim if a.size == b.size == ratios.size
+      and every i, ratio in ratios { is_scaled_by(numbers_of(a[i]), numbers_of(b[i]), ratio) } {
+    are_duplicates(a, b)
+  }
+
+  prove every row in b {
+    is_scaled_by(numbers_of(row), numbers_of(row), Ratio { p: 1, q: 1 })
+  }
+
+  prove is_rescaled(b, b) and is_permutation(a, a)
+}
