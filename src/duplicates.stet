@@ -110,6 +110,4 @@ pub proof fn disguises_are_duplicates(a: [Equation], b: [Equation], ratios: [Rat
   prove every row in b {
     is_scaled_by(numbers_of(row), numbers_of(row), Ratio { p: 1, q: 1 })
   }
-
-  prove is_rescaled(b, b) and is_permutation(a, a)
 }
