@@ -69,18 +69,42 @@ Each of those four counts as one operation. A working is ugly if it passes a lim
 fraction but the one that was asked for.
 
 ## What's proved, checked and tested
-**Proved:** the equations that a working ends with have exactly the same solutions, among whole
-numbers and fractions, as its problem.
+The proofs are about the problems and keys that the command has made, and stop where it turns them
+into text. A solution here is one in whole numbers or fractions, of any size.
 
-**Checked on every problem,** with a proof that no set gets past these checks:
+**Proved of every key:**
+- Each step is the one that the method above calls for, and its arithmetic follows from the rows
+  before it.
+- The working ends at a contradiction, or with each row solved for its own unknown in terms of the
+  free ones, or reduced to 0 = 0. The "Answer" line lists values only from rows in that form.
+- The last rows have exactly the same solutions as the problem.
+- The count of each kind of operation is the true count.
+
+**Checked on every problem,** which is discarded if it fails. It's proved that these checks are
+enough to make all this true of any set that's printed:
 - Every number in a working is within the limits, including products that the key doesn't print.
-- Each problem has exactly its requested lessons, and takes as many steps as the same problem on
-  every other sheet.
-- No two problems have the same fingerprint, which is their equations in lowest terms, sorted.
-- The set has every sheet and problem that was asked for.
+- A `contradiction` problem has no solution. One with `free` has that many unknowns that can take
+  any values, which then settle the rest. Any other problem has exactly one solution.
+- A `fraction` problem has no solution in whole numbers. Every other problem does have one, unless
+  it's a `contradiction`.
+- A working has just the swaps that were asked for. Each is forced, by a row that lacks the next
+  unknown but still has others.
+- A problem takes as many operations of each kind as the same problem on every other sheet.
+- No problem is another with its equations reordered, scaled or both.
+- No equation has a single unknown, and no two left sides are in proportion, apart from the cases
+  that NOTES.md lists. That the lessons force those cases isn't proved.
+- The set has every sheet and problem that the options ask for, before any page is printed.
 
-**Only tested:** that the solver follows the method above and records what it did, that lessons are
-recognized correctly, that fingerprints match exactly for reordered or scaled problems, that the
-search finds problems, and that the command line is read and the pages are printed faithfully.
+**Only tested:**
+- That the search finds problems. A command that always gave up would satisfy the proofs, and so
+  would one that took different problems for duplicates, or a kind working for an ugly one.
+- That the command line is read, and the pages are written, faithfully.
+- That fractions are in lowest terms, and that a working has no second one.
+- The other rules in NOTES.md, such as how many operations each lesson takes, where swaps fall and
+  which unknowns are free.
+
 test/audit.py reads the printed pages, works every problem again with its own solver, and tests
-them against all of these rules.
+them against the rules for keys and sets above.
+
+The claims are on `Key` in src/method.stet, `make_sheets` in src/search.stet, and `request_for` and
+`main` in src/main.stet. `stet prove --list-claims` prints them with their definitions.
