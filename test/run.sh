@@ -19,6 +19,13 @@ test "$code" = 1
 test ! -s out
 grep -q 'filled only 0 of 30 sheets, .*; raise --max-number or lower --size$' err
 
+# These lessons need a size of 3, so a lower one would only be refused.
+code=0
+"$PROGRAM" --max-number 3 fraction+free+free > out 2> err || code=$?
+test "$code" = 1
+test ! -s out
+grep -q 'filled only 0 of 30 sheets, .*; raise --max-number or choose other lessons$' err
+
 # A set that couldn't be written isn't reported as a success.
 if [ -w /dev/full ]; then
   code=0
