@@ -45,6 +45,12 @@ pub Lessons is FromText {
   }
 }
 
+// Returns the size of the smallest system that can teach these lessons. A free variable or a
+// contradiction uses up a row, and swaps are among those that are left.
+pub fn Lessons.least_size(self) -> SystemSize {
+  max(2, 1 + @swaps + @free_variables + @contradictions)
+}
+
 // How many operations of each kind a working has.
 pub data Tally { swaps: Int, eliminations: Int, divisions: Int, substitutions: Int }
 
@@ -128,10 +134,7 @@ pub fn Exercise.new(size: SystemSize, lessons: Lessons) -> Exercise {
   if lessons.fractions > 1 { fail Impossible.second_fraction }
   answer_lessons = lessons.fractions + lessons.free_variables + lessons.contradictions
   if lessons.contradictions > 0 and answer_lessons > 1 { fail Impossible.contradiction_with_answer }
-
-  // A free variable or a contradiction uses up a row, and swaps are among those that are left.
-  least_size = 1 + lessons.swaps + lessons.free_variables + lessons.contradictions
-  if size < least_size { fail Impossible.needs_size(least_size) }
+  if size < lessons.least_size() { fail Impossible.needs_size(lessons.least_size()) }
   Exercise { size, lessons }
 }
 

@@ -66,14 +66,22 @@ fn report_shortfall(shortfall: Shortfall, options: Options) -> u8 {
   match shortfall {
     :no_room_for_fraction =>
       report(2, "a fraction needs a --max-number and a --max-denominator of at least 2")
-    :too_large_to_try => report(1, "a system this large is beyond the search; lower --size")
+    :too_large_to_try =>
+      report(1, "a system this large is beyond the search; {way_to_simplify(options)}")
     :gave_up(exercise, full_sheets) => {
-      other_way = if full_sheets > 0 { "ask for fewer sheets" } else { "lower --size" }
+      var advice = if full_sheets > 0 { "ask for fewer sheets" } else { way_to_simplify(options) }
+      if options.max_number < Int.max_value() { advice = "raise --max-number or {advice}" }
       progress = "filled only {full_sheets} of {options.sheets} sheets"
       cause = "found no new {exercise.lessons} problem within the limits"
-      report(1, "{progress}, and then {cause}; raise --max-number or {other_way}")
+      report(1, "{progress}, and then {cause}; {advice}")
     }
   }
+}
+
+// One size serves the whole sheet, so it can be lowered only if every problem has room to spare.
+fn way_to_simplify(options: Options) -> Text {
+  has_room = options.problems.all(lessons => lessons.least_size() < options.size)
+  if has_room { "lower --size" } else { "choose other lessons" }
 }
 
 fn print_pages(sheets: [Sheet], options: Options) {
