@@ -29,6 +29,7 @@ pub type Shortfall =
 
 pub spec fn fits(key: Key, exercise: Exercise, limits: Limits) -> Bool {
   key.limits == limits
+    and key.problem.size == exercise.size
     and exercise.is_met_by(key)
     and has_no_shortcut(key.problem, exercise)
     and has_forced_swaps(key, exercise.lessons.swaps)
