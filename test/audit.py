@@ -18,18 +18,24 @@ def names_for(size):
     return list("xyzw"[:size]) if size <= 4 else [f"x_{i + 1}" for i in range(size)]
 
 
+def read_number(text):
+    number = Fraction(text)
+    assert str(number) == text.strip().removeprefix("+"), "a fraction isn't in lowest terms"
+    return number
+
+
 def read_terms(text, names):
     """Reads a sum such as "3/2 - 2y + z" as a coefficient for each name, and then a constant."""
     row = [Fraction(0)] * (len(names) + 1)
     for term in re.findall(r"[+-]?[^+-]+", text.replace(" ", "")):
         sign, number, name = re.fullmatch(r"([+-]?)([\d/]*)(.*)", term).groups()
-        row[names.index(name) if name else -1] += Fraction(sign + (number or "1"))
+        row[names.index(name) if name else -1] += read_number(sign + (number or "1"))
     return row
 
 
 def read_equation(text, names):
     left, right = text.split("=")
-    return read_terms(left, names)[:-1] + [Fraction(right)]
+    return read_terms(left, names)[:-1] + [read_number(right)]
 
 
 def work(problem):
