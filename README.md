@@ -29,11 +29,15 @@ Each word is one problem on every sheet, and names its lessons. Join lessons wit
 | `--sheets N` | 30 | How many sheets |
 | `--max-number N` | 20 | No number in a working is further from 0 than this |
 | `--max-denominator N` | 4 | No denominator is larger than this |
-| `--set N` | 1 | The same command always prints the same problems. Change this for others |
+| `--set N` | 1 | The same command always prints the same problems. Change this for another set, which may share some |
 | `--print WHAT` | both | `sheets`, `keys` or `both` |
 
 The output is plain text, with a form feed between pages. It exits with 2 if a request makes no
 sense, and with 1 if it can't find enough problems. Either way it says why, and prints no sheets.
+It exits with 3 if it couldn't write all the pages.
+
+If you print the sheets and the keys separately, change nothing but `--print`. Other limits or
+lessons can give other problems, even with the same `--set`.
 
 This is the key from `tmp/main --sheets 1 --print keys swap+fraction`:
 
@@ -92,13 +96,15 @@ enough to make all this true of any set that's printed:
 - A problem takes as many operations of each kind as the same problem on every other sheet.
 - No problem is another with its equations reordered, scaled or both.
 - No equation has a single unknown, and no two left sides are in proportion, apart from the cases
-  that NOTES.md lists. That the lessons force those cases isn't proved.
-- The set has every sheet and problem that the options ask for, before any page is printed.
+  that NOTES.md lists. That those cases can't be avoided isn't proved.
+- The set has every sheet and problem that the options ask for, at the size that they ask for,
+  before any page is printed.
 
 **Only tested:**
 - That the search finds problems. A command that always gave up would satisfy the proofs, and so
   would one that took different problems for duplicates, or a kind working for an ugly one.
 - That the command line is read, and the pages are written, faithfully.
+- That the command accepts each change that it advises when it gives up.
 - That fractions are in lowest terms, and that a working has no second one.
 - The other rules in NOTES.md, such as how many operations each lesson takes, where swaps fall and
   which unknowns are free.
