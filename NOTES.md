@@ -1,29 +1,10 @@
 # Notes
 
 ## Open questions
-SPEC.md leaves these open. Each is followed by what the program does today.
-
-- **Which method is taught?** Gaussian elimination with back substitution, dividing last. README.md
-  spells it out. A class that makes each leading coefficient 1 first would meet other numbers.
-- **When is a fraction unavoidable?** When it's in the answer, so that no way of working gets round
-  it. Any other fraction makes the working ugly. So a contradiction, which has no answer, can't
-  also teach a fraction.
-- **What is equally hard?** The same lessons, and the same number of each kind of operation. The
-  size of the numbers isn't matched: in one default set of `plain`, a working's largest number runs
-  from 6 to 20. Sheets could be held to a band instead, which would leave fewer problems.
-- **May a sheet show part of its answer?** Yes, where the first equation has a single unknown. With
-  `swap` at size 2, about half the sheets begin with a line like `y = 3`, and the rest with one like
-  `2y = 6`, though the counts are equal. That row could always be one that needs dividing.
-- **Which numbers do the limits cover?** Coefficients, constants, multipliers, divisors, and the
-  products that a student works out before subtracting. A fraction's size is that of its numerator,
-  in lowest terms. Labels and counts, such as "Sheet 30" and "8 operations", aren't covered. Nor
-  is a product before it's cancelled, so 4 × 7/4 counts as 7. A student who writes 28/4 passes the
-  default limit, which can happen on about one `fraction` sheet in five.
-- **May two sets share a problem?** Yes, since duplicates are refused only within one run. It matters
-  for a retest with small systems: sets 1 and 2 of `--size 2 free` share 8 of their 30 problems.
-- **Should a page say which options made it?** It gives only the sheet and the set. Keys that are
-  printed with other limits or lessons have the same headings, but are for other problems. Only
-  their "Given" lines show that. A short code on both pages would, without naming the lessons.
+- **May a sheet show how an unknown depends on the free ones?** It does today. Every sheet of
+  `--size 2 free` begins with a line like `x + 2y = 3`, which is its answer rearranged, and 17 of the
+  30 default `swap+free` sheets with one like `y - 3z = 2`, which is part of it. Neither states a
+  value, so rule 7 allows them, and ruling them out would change sheets that teachers already have.
 
 ## Rules that must always hold
 1. No number in a worked key is over my limit on size or on denominators.
@@ -32,8 +13,18 @@ SPEC.md leaves these open. Each is followed by what the program does today.
 4. No student gets a harder sheet than another, and the count on a key is the true count.
 5. No problem appears twice in a set, even with its equations reordered or scaled.
 6. I get the whole set that I asked for, or I'm told why not and get none of it.
+7. No sheet states the value of an unknown, or of its negative.
+8. A sheet and its key carry the same code, whether they're printed together or apart, and it's the
+   code of the problems on that sheet.
 
 ## Other rules
+- A fraction is unavoidable when it's in the answer. So a contradiction, which has no answer, can't
+  also teach a fraction.
+- Equally hard means the same lessons, and the same count of each operation. The size of the numbers
+  isn't matched.
+- The limits cover coefficients, constants, multipliers, divisors, and the products that a student
+  works out before subtracting, all in lowest terms. A fraction's size is that of its numerator.
+  Labels, counts and codes, such as "Sheet 30" and "8 operations", aren't covered.
 - The number of operations depends only on the size and the lessons, so it's the same in every set.
   Every elimination and substitution is needed, but for the one that each swap saves. Back
   substitution divides every row but one, or its only row if that holds the fraction.
@@ -44,8 +35,10 @@ SPEC.md leaves these open. Each is followed by what the program does today.
   constant or free variable's coefficient in an answer is 0.
 - A fraction is only ever multiplied by a multiple of its denominator.
 - No sheet gives a shortcut away. No equation has a single unknown, except the first when there's a
-  swap at every turn, since swaps between neighbors force that. No two left sides are in
-  proportion, unless they all have to be, and then no two are the same.
+  swap at every turn, since swaps between neighbors force that. Its coefficient is then neither 1
+  nor -1. No two left sides are in proportion, unless they all have to be, and then no two are the
+  same.
+- With `swap+fraction` at size 2, the fraction is always y, since its row takes the only division.
 - Problems that share only an answer, or have their unknowns in another order, aren't duplicates.
 - The problems are in the same order on every sheet, and a sheet never names their lessons.
 - Asking for more sheets, with the rest unchanged, leaves the earlier ones as they were.
@@ -56,4 +49,9 @@ SPEC.md leaves these open. Each is followed by what the program does today.
   unknown is free. Above size 368, that effort wouldn't cover a single try, so it says so at once.
 - When it gives up, it advises only changes that it would accept. Asking for just the sheets that
   it filled always works, but the other changes may not be enough.
+- A sheet's code depends only on its problems. Start with 1, and take each problem's equations from
+  the top: the coefficients from left to right, with 0 for a missing unknown, and then the constant.
+  For each number, multiply the code by 101, add the number, and keep the remainder on dividing by
+  999983, from 0 to 999982. It's written as six digits.
+- The text before `Name:` is padded to 40 characters, and always ends with at least one space.
 - Unknowns are x, y, z and w, or x_1, x_2 and so on above size 4.

@@ -39,6 +39,9 @@ It exits with 3 if it couldn't write all the pages.
 If you print the sheets and the keys separately, change nothing but `--print`. Other limits or
 lessons can give other problems, even with the same `--set`.
 
+Two sets may share a problem. For a retest that shares none, ask for twice the sheets of the same
+set, with the same lessons, size and limits, and use the second half.
+
 This is the key from `tmp/main --sheets 1 --print keys swap+fraction`:
 
     Key to sheet 1 of set 1: 8 operations
@@ -70,7 +73,8 @@ This is the key from `tmp/main --sheets 1 --print keys swap+fraction`:
    **substitute** its unknown into each row above, by subtracting a multiple.
 
 Each of those four counts as one operation. A working is ugly if it passes a limit, or has any
-fraction but the one that was asked for.
+fraction but the one that was asked for. The limits cover products too, in lowest terms, so they
+assume that the student cancels before multiplying: 4 × 7/4 counts as 7, and not as 28/4.
 
 ## What's proved, checked and tested
 The proofs are about the problems and keys that the command has made, and stop where it turns them
