@@ -25,7 +25,10 @@ pub fn Draft.answer(self, edit rng: Rng) -> List<Equation> {
     row.constant.numerator = nonzero(@largest_value(), edit rng)
   }
 
-  if @exercise.lessons.fractions > 0 { rows[rng.below(rank)].constant = @fraction(edit rng) }
+  if @exercise.lessons.fractions > 0 {
+    rows[@fraction_row(edit rng)].constant = @fraction(edit rng)
+  }
+
   if @exercise.lessons.contradictions > 0 {
     rows[rank].constant.numerator = nonzero(@largest_value(), edit rng)
   }
@@ -57,10 +60,24 @@ fn Draft.fraction(self, edit rng: Rng) -> Fraction {
   }
 }
 
+// A fraction's row needs dividing, and so does a lone unknown's. If the working has only one
+// division, they have to share it.
+fn Draft.fraction_row(self, edit rng: Rng) -> Int {
+  rank = @exercise.rank()
+  if @exercise.has_lone_unknown() and @exercise.scaled_rows() == 1 { return rank - 1 }
+  rng.below(rank)
+}
+
+// Tests whether this row of the answer reaches the sheet with just its own unknown.
+fn Draft.stays_alone(self, row: Int) -> Bool {
+  @exercise.has_lone_unknown() and row == @exercise.size - 1
+}
+
 fn Draft.undo_substitution(self, edit rows: List<Equation>, edit rng: Rng) {
   rank = @exercise.rank()
-  whole_rows = numbers(0, rank).filter(row => rows[row].constant.is_whole())
-  unscaled = rng.sample(whole_rows, rank - @exercise.scaled_rows())
+  may_lead_with_one =
+    numbers(0, rank).filter(row => rows[row].constant.is_whole() and not @stays_alone(row))
+  unscaled = rng.sample(may_lead_with_one, rank - @exercise.scaled_rows())
   for source in 0..rank {
     for row in 0..source {
       rows[row] = @plus_multiple(rows[row], rows[source], edit rng)
@@ -68,9 +85,10 @@ fn Draft.undo_substitution(self, edit rows: List<Equation>, edit rng: Rng) {
 
     if unscaled.has(source) { continue }
 
-    // A leading 1 would leave nothing to divide.
-    leading = @multiplier_for(rows[source], edit rng)
-    rows[source] = rows[source].times(if leading == 1 { 2 } else { leading }, @limits)
+    // A leading 1 would leave nothing to divide, and -y = 7 would give y away.
+    var leading = @multiplier_for(rows[source], edit rng)
+    if leading == 1 or (leading == -1 and @stays_alone(source)) { leading *= 2 }
+    rows[source] = rows[source].times(leading, @limits)
   }
 }
 

@@ -41,3 +41,15 @@ test "a swap doesn't show in the first equation if it can be hidden" (seed: u32)
   problem = draft.problem(draft.answer(edit rng), edit rng)
   expect problem[0].coefficients[0] != 0
 }
+
+test "a draft's lone unknown has a coefficient other than 1 or -1" (seed: u32) {
+  var rng = random.new(seed)
+  for size in 2..=5 {
+    for fractions in 0..=1 {
+      exercise = Exercise(size, Lessons { swaps: size - 1, fractions })
+      draft = Draft { exercise, limits: roomy, reach: rng.between(1, 5) }
+      first = draft.problem(draft.answer(edit rng), edit rng)[0]
+      expect first.unknown_count() == 1 and first.coefficients[size - 1].abs() > 1
+    }
+  }
+}

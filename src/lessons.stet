@@ -144,6 +144,9 @@ pub fn Exercise.rank(self) -> Int { @size - @lessons.free_variables - @lessons.c
 // Returns how many of those don't lead with 1. One is left at 1, unless the fraction needs it.
 pub fn Exercise.scaled_rows(self) -> Int { max(@rank() - 1, @lessons.fractions) }
 
+// A swap at every turn carries the first equation to the bottom, so it has only the last unknown.
+pub fn Exercise.has_lone_unknown(self) -> Bool { @lessons.swaps == @size - 1 }
+
 // Returns the operations that every problem for this exercise takes. No lucky zero saves a student
 // any, apart from the one that forces each swap.
 pub fn Exercise.tally(self) -> Tally {

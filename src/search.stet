@@ -198,8 +198,9 @@ fn reach_after(tried: Size, made: Size, limits: Limits, edit rng: Rng) -> Positi
 fn is_giveaway(problem: [Equation], exercise: Exercise) -> Bool {
   claim result or has_no_shortcut(problem, exercise)
 
-  // A swap at every turn carries the first equation to the bottom, which leaves it one unknown.
-  forced_lone_rows = if exercise.lessons.swaps == exercise.size - 1 { 1 } else { 0 }
+  if problem.any(row => states_a_value(row)) { return true }
+
+  forced_lone_rows = if exercise.has_lone_unknown() { 1 } else { 0 }
   if problem[forced_lone_rows..].any(row => row.unknown_count() < 2) { return true }
 
   may_be_parallel = exercise.rank() == 1
@@ -220,4 +221,9 @@ fn is_giveaway(problem: [Equation], exercise: Exercise) -> Bool {
   }
 
   Set.of(left_sides).size < problem.size
+}
+
+// Tests for an equation such as y = 3 or -y = 3.
+fn states_a_value(row: Equation) -> Bool {
+  row.unknown_count() == 1 and row.coefficients.any(n => n == 1 or n == -1)
 }

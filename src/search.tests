@@ -40,6 +40,15 @@ test "it finds every problem that tight limits allow, and then gives up" {
   expect make_sheets(Request { ..request(2, "free", 5), limits }) fails :gave_up(_, 4)
 }
 
+test "tight limits leave few problems whose lone unknown needs dividing, and it finds them all" {
+  // The first equation is 2y = 2 or 2y = -2, with ten choices of second, or for a fraction it's
+  // 2y = 1 or 2y = -1, with six. With only 1 and -1, there's none.
+  (lessons, max_number, count) = each(("swap", 2, 20), ("swap+fraction", 2, 12), ("swap", 1, 0))
+  limits = Limits { max_number, max_denominator: 4 }
+  wanted = Request { ..request(2, lessons, count + 1), limits }
+  expect make_sheets(wanted) fails Shortfall.gave_up(exercise(2, lessons), count)
+}
+
 test "a fraction needs limits that allow a half" {
   (max_number, max_denominator) = each((1, 9), (9, 1))
   limits = Limits { max_number, max_denominator }
@@ -82,15 +91,19 @@ fn gives_away(lessons: Text, rows: Text) -> Bool {
 }
 
 test gives_away {
-  "plain", "1 1 3; 2 4 10"                     => false
-  "plain", "1 1 3; 2 0 2"                      => true   // x can be read off.
-  "swap", "0 2 4; 1 1 3"                       => false  // That's the only way to force this swap.
-  "swap+swap", "0 0 1 -5; 2 1 -1 -14; 2 2 1 4" => false
-  "swap+swap", "0 0 1 -5; 2 1 -1 -14; 2 0 0 4" => true  // The swaps force z alone, but not x.
-  "contradiction", "1 1 1 1; 1 2 3 4; 2 4 6 9" => true  // Two left sides are in proportion.
-  "contradiction", "1 1 1 1; 1 2 3 4; 2 3 4 9" => false
-  "contradiction", "1 2 3; 2 4 7"              => false  // With two equations, they have to be.
-  "contradiction", "1 2 3; 1 2 7"              => true   // But they needn't be the same.
+  "plain", "1 1 3; 2 4 10"                      => false
+  "plain", "1 1 3; 2 0 2"                       => true   // x can be read off.
+  "swap", "0 2 4; 1 1 3"                        => false  // That's the only way to force this swap.
+  "swap", "0 -2 4; 1 1 3"                       => false
+  "swap", "0 1 2; 2 1 4"                        => true  // It needn't state y,
+  "swap", "0 -1 2; 1 1 3"                       => true  // or its negative.
+  "swap+swap", "0 0 1 -5; 2 1 -1 -14; 2 2 1 4"  => true
+  "swap+swap", "0 0 2 -10; 2 1 -1 -14; 2 2 1 4" => false
+  "swap+swap", "0 0 2 -10; 2 1 -1 -14; 2 0 0 4" => true  // The swaps force z alone, but not x.
+  "contradiction", "1 1 1 1; 1 2 3 4; 2 4 6 9"  => true  // Two left sides are in proportion.
+  "contradiction", "1 1 1 1; 1 2 3 4; 2 3 4 9"  => false
+  "contradiction", "1 2 3; 2 4 7"               => false  // With two equations, they have to be.
+  "contradiction", "1 2 3; 1 2 7"               => true   // But they needn't be the same.
 }
 
 test "no set has a giveaway, even under limits that make them common" {

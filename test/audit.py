@@ -112,6 +112,7 @@ def check_shortcuts(problem, lessons):
     # A swap at every turn carries the first equation to the bottom, so it has only the last unknown.
     unforced = left_sides[1:] if words.count("swap") == size - 1 else left_sides
     assert all(sum(n != 0 for n in side) >= 2 for side in unforced), "an equation has a single unknown"
+    assert all([abs(n) for n in side if n] != [1] for side in left_sides), "an equation states a value"
 
     independent = size - words.count("free") - words.count("contradiction")
     for a, b in combinations(left_sides, 2):
@@ -209,6 +210,11 @@ for size, sheets in ((2, 24), (3, 8), (4, 16)):
 
 audit(list(every_lesson(5)), 5, sheets=5)
 audit(["plain", "swap+fraction+free", "contradiction"], 11, sheets=3)
+
+# These have a swap at every turn, and so a lone unknown. The first two are all that their limit allows.
+audit(["swap"], 2, max_number=2, sheets=20)
+audit(["swap+fraction"], 2, max_number=2, sheets=12)
+audit(["+".join(["swap"] * 10), "+".join(["swap"] * 10 + ["fraction"])], 11, sheets=3)
 
 # These use up a good share of the problems that exist, so duplicates would be common.
 audit(["plain", "plain", "swap", "free", "contradiction"], 2, max_number=6, max_denominator=1, sheets=120)

@@ -12,6 +12,18 @@ test "$code" = 1
 test ! -s out
 grep -qF 'filled only 4 of 5 sheets, and then found no new free problem within the limits' err
 
+# These limits would allow more problems if a sheet could state the value of y.
+expect_only() {
+  code=0
+  "$PROGRAM" --size 2 --max-number 2 --sheets $(($1 + 1)) "$2" > out 2> err || code=$?
+  test "$code" = 1
+  test ! -s out
+  grep -qF "filled only $1 of $(($1 + 1)) sheets" err
+}
+
+expect_only 20 swap
+expect_only 12 swap+fraction
+
 # No problem at all fits these, so fewer sheets wouldn't help.
 code=0
 "$PROGRAM" --size 20 --max-number 1 plain > out 2> err || code=$?
