@@ -39,12 +39,16 @@ It exits with 3 if it couldn't write all the pages.
 If you print the sheets and the keys separately, change nothing but `--print`. Other limits or
 lessons can give other problems, even with the same `--set`.
 
+**Compare the codes before marking.** A sheet and its key have the same six-digit code in their
+headings, which depends only on that sheet's problems. If the codes differ, the key is for other
+problems. Two different sheets can share a code by chance, about once in a million.
+
 Two sets may share a problem. For a retest that shares none, ask for twice the sheets of the same
 set, with the same lessons, size and limits, and use the second half.
 
 This is the key from `tmp/main --sheets 1 --print keys swap+fraction`:
 
-    Key to sheet 1 of set 1: 8 operations
+    Key to sheet 1 of set 1, code 971225: 8 operations
 
     Problem 1 (swap+fraction)
 

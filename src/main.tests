@@ -14,10 +14,10 @@ fn refused(exit_code: u8, message: Str) -> CommandResult {
 test "the sheets come first, and then the keys, each on its own page" with scenarios {
   with_tool(() => {
     expect headings(run_command("--sheets 2 --set 5 swap free").stdout) == [
-      "Sheet 1 of set 5",
-      "Sheet 2 of set 5",
-      "Key to sheet 1 of set 5",
-      "Key to sheet 2 of set 5",
+      "Sheet 1 of set 5, code 059841",
+      "Sheet 2 of set 5, code 464228",
+      "Key to sheet 1 of set 5, code 059841",
+      "Key to sheet 2 of set 5, code 464228",
     ]
   })
 }

@@ -1,4 +1,5 @@
 // Lays out a student's sheet, and the teacher's key to it.
+import ./code { sheet_code }
 import ./equations { Equation }
 import ./lessons { Lessons, Tally }
 import ./method { Key, Subtraction }
@@ -11,9 +12,8 @@ const instruction = """
   solutions, describe them all. If it has none, show why.
   """
 
-// The seed is on both pages, so that a sheet isn't marked against the key of another set.
 pub fn sheet_page(sheet: Sheet, number: Int, seed: Int) -> Text {
-  var page = "Sheet {number} of set {seed}".pad_end(40)
+  var page = "Sheet {label(sheet, number, seed)} ".pad_end(40)
   page.add("Name: {"_".repeat(26)}\n\n{instruction}\n")
   for at, key in sheet.keys {
     page.add("\nProblem {at + 1}\n\n")
@@ -25,13 +25,18 @@ pub fn sheet_page(sheet: Sheet, number: Int, seed: Int) -> Text {
 
 pub fn key_page(sheet: Sheet, number: Int, seed: Int) -> Text {
   total = sheet.keys.sum(key => key.steps.size)
-  var page = "Key to sheet {number} of set {seed}: {counted(total, "operation")}\n"
+  var page = "Key to sheet {label(sheet, number, seed)}: {counted(total, "operation")}\n"
   for at, key in sheet.keys {
     page.add("\nProblem {at + 1} ({Lessons.of(key)})\n\n{working(key)}\n")
     page.add("  Answer: {answer(key)}\n  {operations(Tally.of(key))}\n")
   }
 
   page
+}
+
+// This is on both pages, so that a sheet isn't marked against the key to other problems.
+fn label(sheet: Sheet, number: Int, seed: Int) -> Text {
+  "{number} of set {seed}, code {sheet_code(sheet).zero_pad(6)}"
 }
 
 // One line of a working: why a row changes, how, and what it becomes.

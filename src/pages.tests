@@ -12,7 +12,7 @@ fn sample_sheet() -> Sheet {
 
 test "a sheet has the problems, and no hint of their lessons" {
   expect sheet_page(sample_sheet(), 2, 7) == """
-    Sheet 2 of set 7                        Name: __________________________
+    Sheet 2 of set 7, code 999713           Name: __________________________
 
     Solve each system by elimination, and show your working. If it has many
     solutions, describe them all. If it has none, show why.
@@ -31,9 +31,17 @@ test "a sheet has the problems, and no hint of their lessons" {
     """
 }
 
+fn before_name(seed: Int) -> Text { sheet_page(sample_sheet(), 2, seed).cut_text("Name:").0 }
+
+test before_name {
+  2_027_010_614   => "Sheet 2 of set 2027010614, code 999713  "
+  20_270_106_140  => "Sheet 2 of set 20270106140, code 999713 "
+  202_701_061_400 => "Sheet 2 of set 202701061400, code 999713 "
+}
+
 test "a key has every step, the answer and the count" {
   expect key_page(sample_sheet(), 2, 7) == """
-    Key to sheet 2 of set 7: 9 operations
+    Key to sheet 2 of set 7, code 999713: 9 operations
 
     Problem 1 (swap+fraction)
 

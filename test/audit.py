@@ -165,6 +165,12 @@ def check_key(key, problem, lessons, max_number, max_denominator):
     return tally
 
 
+def code_of(numbers):
+    """Reads a 1 and then the numbers as digits in base 101, and takes the remainder only at the end."""
+    total = sum(n * 101**place for place, n in enumerate(reversed([1, *numbers])))
+    return str(total % 999983).zfill(6)
+
+
 def audit(problems, size, max_number=20, max_denominator=4, sheets=30):
     options = f"--size {size} --max-number {max_number} --max-denominator {max_denominator} --sheets {sheets}"
     print(options, *problems, flush=True)
@@ -174,16 +180,18 @@ def audit(problems, size, max_number=20, max_denominator=4, sheets=30):
 
     seen, all_tallies = set(), []
     for number, (sheet, key) in enumerate(zip(pages[:sheets], pages[sheets:]), 1):
-        tallies = []
+        tallies, numbers = [], []
         for lessons, question, worked in zip(problems, sheet[1:], key[1:]):
             problem = [read_equation(line, names_for(size)) for line in question.strip().split("\n")]
             assert len(problem) == size
+            numbers += [n for row in problem for n in row]
             check_shortcuts(problem, lessons)
             tallies.append(check_key(worked, problem, lessons, max_number, max_denominator))
             seen.add(tuple(sorted(tuple(n / next(filter(None, row)) for n in row) for row in problem)))
         total = sum(sum(tally.values()) for tally in tallies)
-        assert sheet[0].startswith(f"Sheet {number} of set 1 ")
-        assert key[0].startswith(f"Key to sheet {number} of set 1: {total} operation")
+        label = f"{number} of set 1, code {code_of(numbers)}"
+        assert sheet[0].startswith(f"Sheet {label}".ljust(40) + "Name: ")
+        assert key[0].startswith(f"Key to sheet {label}: {total} operation")
         all_tallies.append(tallies)
     assert len(seen) == sheets * len(problems), "there are duplicates"
     assert all(tallies == all_tallies[0] for tallies in all_tallies), "the sheets aren't equally hard"
