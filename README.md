@@ -105,6 +105,8 @@ enough to make all this true of any set that's printed:
 - No problem is another with its equations reordered, scaled or both.
 - No equation has a single unknown, and no two left sides are in proportion, apart from the cases
   that NOTES.md lists. That those cases can't be avoided isn't proved.
+- No equation states the value of an unknown or of its negative, as `y = 3` or `-y = 3` would. This
+  holds for all lessons and sizes.
 - The set has every sheet and problem that the options ask for, at the size that they ask for,
   before any page is printed.
 
@@ -113,6 +115,8 @@ enough to make all this true of any set that's printed:
   would one that took different problems for duplicates, or a kind working for an ugly one.
 - That the command line is read, and the pages are written, faithfully.
 - That the command accepts each change that it advises when it gives up.
+- That a request with no problem that swaps at every turn prints the problems and workings that it
+  always has.
 - That fractions are in lowest terms, and that a working has no second one.
 - The other rules in NOTES.md, such as how many operations each lesson takes, where swaps fall and
   which unknowns are free.

@@ -32,6 +32,7 @@ pub spec fn fits(key: Key, exercise: Exercise, limits: Limits) -> Bool {
     and key.problem.size == exercise.size
     and exercise.is_met_by(key)
     and has_no_shortcut(key.problem, exercise)
+    and states_no_value(key.problem)
     and has_forced_swaps(key, exercise.lessons.swaps)
     and has_promised_solutions(key, exercise.lessons)
 }
@@ -55,6 +56,19 @@ pub spec fn has_no_shortcut(problem: [Equation], exercise: Exercise) -> Bool {
         other = problem[earlier].coefficients
         side != other and (has_one_left_side or not in_proportion(side, other))
       }
+  }
+}
+
+// No left side is just an unknown or its negative, whatever the lessons.
+pub spec fn states_no_value(problem: [Equation]) -> Bool {
+  opaque
+  every equation in problem {
+    side = equation.coefficients
+    every unknown, n in side {
+      if n == 1 or n == -1 {
+        any other in 0..side.size { other != unknown and side[other] != 0 }
+      }
+    }
   }
 }
 
@@ -197,6 +211,7 @@ fn reach_after(tried: Size, made: Size, limits: Limits, edit rng: Rng) -> Positi
 // rest. An exercise that can't be set without a shortcut has it on every sheet.
 fn is_giveaway(problem: [Equation], exercise: Exercise) -> Bool {
   claim result or has_no_shortcut(problem, exercise)
+  claim result or states_no_value(problem)
 
   if problem.any(row => states_a_value(row)) { return true }
 
