@@ -82,7 +82,12 @@ assume that the student cancels before multiplying: 4 × 7/4 counts as 7, and no
 
 ## What's proved, checked and tested
 The proofs are about the problems and keys that the command has made, and stop where it turns them
-into text. A solution here is one in whole numbers or fractions, of any size.
+into text, apart from the code in the headings. A solution here is one in whole numbers or
+fractions, of any size.
+
+**Proved of every page:** A sheet's heading and its key's both have the code of the problems that
+were made for that sheet, by the recipe in NOTES.md. Working it out can't overflow, whatever the
+numbers.
 
 **Proved of every key:**
 - Each step is the one that the method above calls for, and its arithmetic follows from the rows
@@ -114,9 +119,11 @@ enough to make all this true of any set that's printed:
 - That the search finds problems. A command that always gave up would satisfy the proofs, and so
   would one that took different problems for duplicates, or a kind working for an ugly one.
 - That the command line is read, and the pages are written, faithfully.
+- That sheets and keys that are printed by separate runs have the same problems, and so the same
+  codes.
 - That the command accepts each change that it advises when it gives up.
-- That a request with no problem that swaps at every turn prints the problems and workings that it
-  always has.
+- That a request prints the same problems and workings as in earlier versions, unless one of its
+  problems has a swap at every turn (one fewer than the size).
 - That fractions are in lowest terms, and that a working has no second one.
 - The other rules in NOTES.md, such as how many operations each lesson takes, where swaps fall and
   which unknowns are free.
@@ -124,5 +131,6 @@ enough to make all this true of any set that's printed:
 test/audit.py reads the printed pages, works every problem again with its own solver, and tests
 them against the rules for keys and sets above.
 
-The claims are on `Key` in src/method.stet, `make_sheets` in src/search.stet, and `request_for` and
-`main` in src/main.stet. `stet prove --list-claims` prints them with their definitions.
+The claims are on `Key` in src/method.stet, `make_sheets` in src/search.stet, `sheet_code` in
+src/code.stet, the two pages in src/pages.stet, and `request_for` and `main` in src/main.stet.
+`stet prove --list-claims` prints them with their definitions.

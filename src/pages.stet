@@ -1,5 +1,5 @@
 // Lays out a student's sheet, and the teacher's key to it.
-import ./code { sheet_code }
+import ./code { code_of, given_numbers, sheet_code }
 import ./equations { Equation }
 import ./lessons { Lessons, Tally }
 import ./method { Key, Subtraction }
@@ -12,7 +12,11 @@ const instruction = """
   solutions, describe them all. If it has none, show why.
   """
 
+spec fn written_code(sheet: Sheet) -> Text { code_of(given_numbers(sheet.keys)).zero_pad(6) }
+
 pub fn sheet_page(sheet: Sheet, number: Int, seed: Int) -> Text {
+  claim result.starts_with("Sheet {number} of set {seed}, code {written_code(sheet)} ")
+
   var page = "Sheet {label(sheet, number, seed)} ".pad_end(40)
   page.add("Name: {"_".repeat(26)}\n\n{instruction}\n")
   for at, key in sheet.keys {
@@ -24,6 +28,8 @@ pub fn sheet_page(sheet: Sheet, number: Int, seed: Int) -> Text {
 }
 
 pub fn key_page(sheet: Sheet, number: Int, seed: Int) -> Text {
+  claim result.starts_with("Key to sheet {number} of set {seed}, code {written_code(sheet)}:")
+
   total = sheet.keys.sum(key => key.steps.size)
   var page = "Key to sheet {label(sheet, number, seed)}: {counted(total, "operation")}\n"
   for at, key in sheet.keys {
