@@ -1,10 +1,9 @@
 # Notes
 
 ## Open questions
-- **May a sheet show how an unknown depends on the free ones?** It does today. Every sheet of
-  `--size 2 free` begins with a line like `x + 2y = 3`, which is its answer rearranged, and 17 of the
-  30 default `swap+free` sheets with one like `y - 3z = 2`, which is part of it. Neither states a
-  value, so rule 7 allows them, and ruling them out would change sheets that teachers already have.
+- **Above size 2, should a scaling also be proof against taking the unknowns in another order?** It
+  isn't today. The rule on y's coefficients is for size 2 alone, so on a larger sheet a student who
+  leaves the taught method may find a later unknown that needs no scaling.
 
 ## Rules that must always hold
 1. No number in a worked key is over my limit on size or on denominators.
@@ -16,23 +15,36 @@
 7. No sheet states the value of an unknown, or of its negative.
 8. A sheet and its key carry the same code, whether they're printed together or apart, and it's the
    code of the problems on that sheet.
+9. A student can't dodge any scaling on a sheet's key. Just before it, neither of the two
+   coefficients divides the other, and neither row has a factor common to all its numbers, constant
+   included. At size 2, neither of y's coefficients divides the other either.
+10. Whatever `--work` prints is right, and within my limits.
+11. Any problem copied from a sheet into `--work`, with the same limits, gets the working, answer
+    and count that its key has.
 
 ## Other rules
 - A fraction is unavoidable when it's in the answer. So a contradiction, which has no answer, can't
   also teach a fraction.
 - Equally hard means the same lessons, and the same count of each operation. The size of the numbers
   isn't matched.
-- The limits cover coefficients, constants, multipliers, divisors, and the products that a student
-  works out before subtracting, all in lowest terms. A fraction's size is that of its numerator.
-  Labels, counts and codes, such as "Sheet 30" and "8 operations", aren't covered.
+- The limits cover coefficients, constants, multipliers, divisors, a scaling's factor and row, and
+  the products that a student works out before subtracting, all in lowest terms. A fraction's size
+  is that of its numerator. Labels, counts and codes, such as "Sheet 30" and "8 operations", aren't
+  covered.
 - The number of operations depends only on the size and the lessons, so it's the same in every set.
   Every elimination and substitution is needed, but for the one that each swap saves. Back
-  substitution divides every row but one, or its only row if that holds the fraction.
+  substitution divides every row but one, or its only row if that holds the fraction. With `scale`,
+  it divides every row that has an unknown.
+- A count lists swaps, scalings, eliminations, divisions and substitutions, in that order. A key's
+  label lists `swap`, `scale`, `fraction`, `free` and `contradiction`, in that order.
 - A swap is between neighboring rows that both still have unknowns. It involves the first row only
   when there's no room for it lower down, as at size 2, or at size 3 with `free` or `contradiction`.
 - Each `swap`, `free` and `contradiction` needs a row, and the size has to be at least one more.
-- The free variables are the last unknowns, and their coefficients in the answer are whole. No
-  constant or free variable's coefficient in an answer is 0.
+- A problem has room for as many scalings as it has eliminations, less one for each `free`. A
+  refusal gives the least size that has room for all of the problem's lessons.
+- On a sheet, the free variables are the last unknowns, and their coefficients in the answer are
+  whole. No constant or free variable's coefficient in an answer is 0.
+- A sheet may show how an unknown depends on the free ones, as `x + 2y = 3` does.
 - A fraction is only ever multiplied by a multiple of its denominator.
 - No sheet gives a shortcut away. No equation has a single unknown, except the first when there's a
   swap at every turn, since swaps between neighbors force that. Its coefficient is then neither 1
@@ -47,6 +59,8 @@
 - The search is random, and spends a fixed effort on each problem, so giving up doesn't show that no
   problem exists. With the default limits it reaches about size 25, or about 6 if nearly every
   unknown is free. Above size 368, that effort wouldn't cover a single try, so it says so at once.
+- At the default limits and sizes 2 to 4, one `scale`, alone or with any one other lesson that
+  there's room for, fills 30 sheets within ten seconds.
 - When it gives up, it advises only changes that it would accept. Asking for just the sheets that
   it filled always works, but the other changes may not be enough.
 - A sheet's code depends only on its problems. Start with 1, and take each problem's equations from
@@ -55,3 +69,11 @@
   999983, from 0 to 999982. It's written as six digits.
 - The text before `Name:` is padded to 40 characters, and always ends with at least one space.
 - Unknowns are x, y, z and w, or x_1, x_2 and so on above size 4.
+- `--work` accepts `1x`, `0x`, a leading `+` and tabs, though no sheet has them. A left side whose
+  coefficients are all 0 has no unknown, and is refused. So is a space inside a number or a name.
+- `--work` names every line that's at fault, unless there are fewer than two equations.
+- `--work` reports the first fraction or limit that the working meets, so raising that limit may
+  only uncover another obstacle. A number too long for any `--max-number` passes that limit.
+- With `--work`, the other options still need valid values, so `--size 1` exits with 2.
+- An answer leaves out a constant of 0 before a free variable, as in `x = -2y`. A working with no
+  steps has the count "0 operations".
