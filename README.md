@@ -72,11 +72,12 @@ This is the key from `tmp/main --sheets 1 --print keys swap+fraction`:
 1. Take the unknowns from left to right, starting at the top row. If that row lacks the unknown,
    **swap** it with the first row below that has it. If none has it, the unknown is free.
 2. **Eliminate** the unknown from each row below, by subtracting a multiple of this row, and move
-   down a row. Stop at once at a contradiction.
+   down a row. If a multiplier wouldn't be whole, first **scale** the lower row by the least
+   positive whole number that makes it whole. Stop at once at a contradiction.
 3. From the bottom up, **divide** each row by its first coefficient, unless that's 1, and
    **substitute** its unknown into each row above, by subtracting a multiple.
 
-Each of those four counts as one operation. A working is ugly if it passes a limit, or has any
+Each of those five counts as one operation. A working is ugly if it passes a limit, or has any
 fraction but the one that was asked for. The limits cover products too, in lowest terms, so they
 assume that the student cancels before multiplying: 4 × 7/4 counts as 7, and not as 28/4.
 

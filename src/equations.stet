@@ -132,6 +132,23 @@ pub fn Equation.check(self, limits: Limits) {
   if limits.admit(@constant.denominator) > limits.max_denominator { fail Ugliness.over_limit }
 }
 
+pub spec fn divides(divisor: Int, number: Int) -> Bool { divisor != 0 and number % divisor == 0 }
+
+// The factor is the least positive one that makes the number a multiple of the divisor.
+pub spec fn is_least_factor(factor: Int, number: Int, divisor: Int) -> Bool {
+  opaque
+  factor >= 1
+    and divides(divisor, number * factor)
+    and every smaller in 1..factor { not divides(divisor, number * smaller) }
+}
+
+pub fn least_factor(number: Int, divisor: Int) -> Int {
+  require divisor != 0, divisor > Int.min_value(), number > Int.min_value()
+  claim is_least_factor(result, number, divisor)
+
+  divisor.abs() / number.gcd(divisor)
+}
+
 // Divides where the quotient has to be whole.
 pub fn exact_quotient(dividend: Int, divisor: Int, limits: Limits) -> Int {
   require divisor != 0

@@ -12,6 +12,17 @@ test "a number may reach the limit on either side, but not pass it" {
   expect solved(1, 5).check(limits) fails :over_limit
 }
 
+test "the least factor is the first that counting up would find" {
+  for divisor in -24..=24 {
+    if divisor == 0 { continue }
+    for number in -24..=24 {
+      var factor = 1
+      while number * factor % divisor != 0 { factor += 1 }
+      expect least_factor(number, divisor) == factor
+    }
+  }
+}
+
 test "multiplying" {
   expect Equation([1, -2], 4).times(-3, limits) == Equation([-3, 6], -12)
   expect Equation([1, -2], 5).times(3, limits) fails :over_limit

@@ -52,12 +52,15 @@ pub fn Lessons.least_size(self) -> SystemSize {
 }
 
 // How many operations of each kind a working has.
-pub data Tally { swaps: Int, eliminations: Int, divisions: Int, substitutions: Int }
+pub data Tally { swaps: Int, scalings: Int, eliminations: Int, divisions: Int, substitutions: Int }
 
-pub fn Tally.total(self) -> Int { @swaps + @eliminations + @divisions + @substitutions }
+pub fn Tally.total(self) -> Int {
+  @swaps + @scalings + @eliminations + @divisions + @substitutions
+}
 
 pub spec fn is_true_count(tally: Tally, steps: [Step]) -> Bool {
   tally.swaps == steps.count(step => step is :swap(_, _, _, _))
+    and tally.scalings == steps.count(step => step is :scale(_))
     and tally.eliminations == steps.count(step => step is :eliminate(_))
     and tally.divisions == steps.count(step => step is :divide(_, _, _))
     and tally.substitutions == steps.count(step => step is :substitute(_))
@@ -66,10 +69,11 @@ pub spec fn is_true_count(tally: Tally, steps: [Step]) -> Bool {
 pub fn Tally.of(key: Key) -> Tally {
   claim result.total() == key.steps.size and is_true_count(result, key.steps)
 
-  var tally = Tally { swaps: 0, eliminations: 0, divisions: 0, substitutions: 0 }
+  var tally = Tally { swaps: 0, scalings: 0, eliminations: 0, divisions: 0, substitutions: 0 }
   for step in key.steps {
     match step {
       :swap(_, _, _, _) => tally.swaps += 1
+      :scale(_) => tally.scalings += 1
       :eliminate(_) => tally.eliminations += 1
       :divide(_, _, _) => tally.divisions += 1
       :substitute(_) => tally.substitutions += 1
@@ -155,6 +159,7 @@ pub fn Exercise.tally(self) -> Tally {
   has_answer = @lessons.contradictions == 0
   Tally {
     swaps: @lessons.swaps,
+    scalings: 0,
     eliminations: pairs + rank * (@size - rank) - @lessons.swaps,
     divisions: if has_answer { @scaled_rows() } else { 0 },
     substitutions: if has_answer { pairs } else { 0 },

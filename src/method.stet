@@ -1,11 +1,14 @@
 // The taught method: Gaussian elimination with back substitution, dividing last. It leaves no
 // choices, so a problem has exactly one worked key.
 import ./equations {
-  Equation, Limits, Point, exact_quotient, has_unknown, holds, indent, is_absurd, is_difference,
-  is_genuine, is_kind, is_product, is_small,
+  Equation, Limits, Point, divides, exact_quotient, has_unknown, holds, indent, is_absurd,
+  is_difference, is_genuine, is_kind, is_least_factor, is_product, is_small, least_factor,
 }
 
 part steps
+
+// Multiplies the row `row`, so that a whole multiple of the row `source` gets rid of an unknown.
+pub data Scaling { unknown: Size, row: Size, source: Size, factor: Int, product: Equation }
 
 // Takes `multiplier` times the row `source` away from the row `row`, to get rid of an unknown.
 pub data Subtraction {
@@ -19,6 +22,7 @@ pub data Subtraction {
 
 pub type Step =
   | swap(upper: Size, lower: Size, raised: Equation, lowered: Equation)
+  | scale(Scaling)
   | eliminate(Subtraction)
   | divide(row: Size, divisor: Int, quotient: Equation)
   | substitute(Subtraction)
@@ -26,6 +30,7 @@ pub type Step =
 pub spec fn is_kind_step(step: Step, limits: Limits) -> Bool {
   match step {
     :swap(_, _, raised, lowered) => is_kind(raised, limits) and is_kind(lowered, limits)
+    :scale(scaling) => is_small(scaling.factor, limits) and is_kind(scaling.product, limits)
     :divide(_, divisor, quotient) => is_small(divisor, limits) and is_kind(quotient, limits)
     :eliminate(subtraction) | :substitute(subtraction) => is_small(subtraction.multiplier, limits)
       and is_kind(subtraction.product, limits)
@@ -119,6 +124,10 @@ fn Working.eliminate(edit self) {
       invariant every i in top + 1..row { indent(@rows[i]) > unknown }
 
       if @rows[row].coefficients[unknown] == 0 { continue }
+      if @rows[row].coefficients[unknown] % @rows[top].coefficients[unknown] != 0 {
+        @scale(unknown, row, top)
+      }
+
       @subtract(:forward, unknown, row, top)
       if @rows[row].is_contradiction() { return }
     }
@@ -155,6 +164,18 @@ fn Working.swap(edit self, upper: Size, lower: Size) {
 
   @rows.swap(upper, lower)
   @steps.push(:swap(upper, lower, @rows[upper], @rows[lower]))
+}
+
+fn Working.scale(edit self, unknown: Size, row: Size, source: Size) {
+  proved require not has_absurd_row(@rows) and calls_for_elimination(@rows, unknown, row, source)
+  proved require needs_scaling(@rows, unknown, row, source)
+  claim if succeeds { is_scaled(@rows, old @rows, row) }
+
+  pivot = @rows[source].coefficients[unknown]
+  factor = least_factor(@rows[row].coefficients[unknown], pivot)
+  product = @rows[row].times(factor, @limits)
+  @rows[row] = product
+  @steps.push(:scale(Scaling { unknown, row, source, factor, product }))
 }
 
 type Direction = forward | backward

@@ -6,6 +6,7 @@ fn worked(rows: Text) -> Key { solve(matrix(rows), usual_limits) }
 fn Key.outline(self) -> List<Text> {
   @steps.map(step => match step {
     :swap(upper, lower, _, _) => "swap {upper} {lower}"
+    :scale(s) => "{s.row} *= {s.factor}"
     :eliminate(s) => "{s.row} -= {s.multiplier} * {s.source}"
     :divide(row, divisor, _) => "{row} /= {divisor}"
     :substitute(s) => "back {s.row} -= {s.multiplier} * {s.source}"
@@ -26,6 +27,13 @@ test "a row that lacks its unknown is swapped with the first below that has it" 
   expect worked("0 1 0 2; 1 0 0 1; 1 0 1 4").outline() == ["swap 0 1", "2 -= 1 * 0"]
 }
 
+test "a row is scaled by the least positive number that makes the multiplier whole" {
+  expect worked("2 1 3; 3 1 4").outline()[..2] == ["1 *= 2", "1 -= 3 * 0"]
+  expect worked("-4 1 -3; 6 -1 5").outline()[..2] == ["1 *= 2", "1 -= -3 * 0"]
+  expect worked("6 1 7; -2 1 -1").outline()[..2] == ["1 *= 3", "1 -= -1 * 0"]
+  expect worked("2 1 3; 3 1 4").rows == matrix("1 0 1; 0 1 1")
+}
+
 test "a fraction in the answer is substituted back" {
   key = worked("1 2 4; 1 4 7")
   expect key.rows[0] == Equation([1, 0], 1)
@@ -43,13 +51,13 @@ test "the working stops at a contradiction" {
 }
 
 test "a fraction that isn't in the answer is ugly" {
-  expect worked("2 1 3; 3 1 4") fails :stray_fraction  // The multiplier is 3/2.
   expect worked("1 1 2; 1 3 3") fails :stray_fraction  // y = 1/2 goes into x + y.
   expect worked("2 1 4; 4 2 8") fails :stray_fraction  // x = 2 - y/2
 }
 
 test "a number over the limit is ugly, wherever it is" {
   expect worked("1 0 21; 0 1 1") fails :over_limit    // in the problem
+  expect worked("3 1 4; 2 7 1") fails :over_limit     // in a scaled row, 3 * 7
   expect worked("1 1 7; 3 4 20") fails :over_limit    // only in the product, 3 * 7
   expect worked("1 1 12; 1 2 -12") fails :over_limit  // in the difference
   expect worked("1 0 1; 0 5 1") fails :over_limit     // in the denominator

@@ -78,6 +78,10 @@ fn working_lines(key: Key) -> List<Line> {
         lines.push(Line { purpose: "Swap", formula, row: upper, equation: raised })
         lines.push(Line { row: lower, equation: lowered })
       }
+      :scale(scaling) => {
+        formula = "{scaling.factor}{row_name(scaling.row)}"
+        lines.push(Line { purpose: "Scale", formula, row: scaling.row, equation: scaling.product })
+      }
       :eliminate(subtraction) => lines.push(subtraction_line("Eliminate", subtraction, size))
       :divide(row, divisor, quotient) => {
         formula = "{row_name(row)} / {divisor}"
@@ -109,6 +113,7 @@ fn answer(key: Key) -> Text {
 fn operations(tally: Tally) -> Text {
   kinds = [
     (tally.swaps, "swap"),
+    (tally.scalings, "scaling"),
     (tally.eliminations, "elimination"),
     (tally.divisions, "division"),
     (tally.substitutions, "substitution"),

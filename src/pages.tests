@@ -72,3 +72,9 @@ test "a key has every step, the answer and the count" {
 
     """
 }
+
+test "a scaling has a line of its own, and is counted before the eliminations" {
+  key = method.solve(matrix("4 -6 1; -6 9 2"), usual_limits)
+  expect working(key).contains("  Scale        2R2        R2:  -12x + 18y = 4\n")
+  expect operations(Tally.of(key)) == "2 operations: 1 scaling, 1 elimination"
+}

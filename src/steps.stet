@@ -5,6 +5,7 @@ part of method
 spec fn rewritten(rows: [Equation], step: Step) -> [Equation] {
   match step {
     :swap(upper, lower, raised, lowered) => with_row(with_row(rows, upper, raised), lower, lowered)
+    :scale(scaling) => with_row(rows, scaling.row, scaling.product)
     :divide(row, _, quotient) => with_row(rows, row, quotient)
     :eliminate(subtraction) | :substitute(subtraction) =>
       with_row(rows, subtraction.row, subtraction.difference)
@@ -25,6 +26,7 @@ pub spec fn follows(step: Step, rows: [Equation]) -> Bool {
   opaque
   match step {
     :swap(upper, lower, raised, lowered) => rows.get(lower) == raised and rows.get(upper) == lowered
+    :scale(s) => s.row < rows.size and is_product(s.product, rows[s.row], s.factor)
     :divide(row, divisor, quotient) =>
       row < rows.size and divisor != 0 and is_product(rows[row], quotient, divisor)
     :eliminate(s) | :substitute(s) => s.row < rows.size
@@ -84,7 +86,9 @@ pub spec fn is_called_for(step: Step, rows: [Equation]) -> Bool {
   opaque
   is_square(rows) and not has_absurd_row(rows) and match step {
     :swap(upper, lower, _, _) => calls_for_swap(rows, upper, lower)
+    :scale(s) => calls_for_scaling(rows, s)
     :eliminate(s) => calls_for_elimination(rows, s.unknown, s.row, s.source)
+      and not needs_scaling(rows, s.unknown, s.row, s.source)
     :divide(row, divisor, _) => calls_for_division(rows, row, divisor)
     :substitute(s) => calls_for_substitution(rows, s.unknown, s.row, s.source)
   }
@@ -108,6 +112,22 @@ spec fn calls_for_elimination(rows: [Equation], unknown: Size, row: Size, source
     and every i in source + 1..row { indent(rows[i]) > unknown }
 }
 
+// The multiplier for this elimination wouldn't be whole.
+spec fn needs_scaling(rows: [Equation], unknown: Size, row: Size, source: Size) -> Bool {
+  not divides(rows[source].coefficients[unknown], rows[row].coefficients[unknown])
+}
+
+// The next elimination needs a scaling, and the factor is the least that would do.
+pub spec fn calls_for_scaling(rows: [Equation], s: Scaling) -> Bool {
+  calls_for_elimination(rows, s.unknown, s.row, s.source)
+    and needs_scaling(rows, s.unknown, s.row, s.source)
+    and is_least_factor(
+      s.factor,
+      rows[s.row].coefficients[s.unknown],
+      rows[s.source].coefficients[s.unknown],
+    )
+}
+
 // Back substitution has reached the row, and the divisor is its first coefficient, which isn't 1.
 spec fn calls_for_division(rows: [Equation], row: Size, divisor: Int) -> Bool {
   row < rows.size
@@ -125,6 +145,14 @@ spec fn calls_for_substitution(rows: [Equation], unknown: Size, row: Size, sourc
     and rows[source].coefficients[unknown] == 1
     and rows[row].coefficients[unknown] != 0
     and every i in row + 1..source { rows[i].coefficients[unknown] == 0 }
+}
+
+// What a scaling does to the rows: only `row` changes, and it starts with the same unknown.
+spec fn is_scaled(rows: [Equation], before: [Equation], row: Size) -> Bool {
+  rows.size == before.size
+    and row < rows.size
+    and (every i in 0..rows.size { i == row or rows[i] == before[i] })
+    and indent(rows[row]) == indent(before[row])
 }
 
 // What a subtraction does to the rows: only `row` changes, and only where `source` has an unknown.
@@ -175,6 +203,7 @@ spec fn move_of(step: Step) -> (Int, Int, Int) {
     :eliminate(s) => (1, s.row, s.source)
     :divide(row, _, _) => (2, row, row)
     :substitute(s) => (3, s.row, s.source)
+    :scale(s) => (4, s.row, s.source)
   }
 }
 
