@@ -39,15 +39,18 @@ pub fn solution(rows: [Equation]) -> Text {
   var parts = List.filled_by(rows.size, unknown => "{unknown_name(unknown, rows.size)} is free")
   for row in rows {
     unknown = row.leading_unknown() else continue
-    var part = "{unknown_name(unknown, rows.size)} = {fraction_text(row.constant)}"
+    is_constant_left_out = row.constant.numerator == 0 and row.unknown_count() > 1
+    var value = if is_constant_left_out { "" } else { fraction_text(row.constant) }
     for free in unknown + 1..rows.size {
       moved = -row.coefficients[free]  // The term crosses the equals sign.
-      if moved != 0 {
-        part.add(" {signed_term(moved, unknown_name(free, rows.size))}")
-      }
+      if moved == 0 { continue }
+      name = unknown_name(free, rows.size)
+      value.add(
+        if value.is_empty() { first_term(moved, name) } else { " {signed_term(moved, name)}" }
+      )
     }
 
-    parts[unknown] = part
+    parts[unknown] = "{unknown_name(unknown, rows.size)} = {value}"
   }
 
   parts.join(", ")
@@ -71,15 +74,20 @@ fn left_terms(row: Equation) -> List<Term> {
 
   for unknown, coefficient in row.coefficients {
     if coefficient == 0 { continue }
-    body = unsigned_term(coefficient, unknown_name(unknown, size))
+    name = unknown_name(unknown, size)
     terms[unknown] = if unknown > first {
-      Term { sign: sign_of(coefficient), body }
+      Term { sign: sign_of(coefficient), body: unsigned_term(coefficient, name) }
     } else {
-      Term { body: if coefficient < 0 { "-{body}" } else { body } }
+      Term { body: first_term(coefficient, name) }
     }
   }
 
   terms
+}
+
+fn first_term(coefficient: Int, name: Str) -> Text {
+  body = unsigned_term(coefficient, name)
+  if coefficient < 0 { "-{body}" } else { body }
 }
 
 fn sign_of(coefficient: Int) -> Char {

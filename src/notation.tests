@@ -20,6 +20,12 @@ test "a solution gives each unknown in terms of the free ones" {
   expect solution(matrix("1 2 0 3; 0 0 1 1; 0 0 0 0")) == "x = 3 - 2y, y is free, z = 1"
 }
 
+test "a constant of 0 is left out only before a free variable" {
+  expect solution(matrix("1 2 0; 0 0 0")) == "x = -2y, y is free"
+  expect solution(matrix("1 -1 3 0; 0 0 0 0; 0 0 0 0")) == "x = y - 3z, y is free, z is free"
+  expect solution(matrix("1 0 1 0; 0 1 0 0; 0 0 0 0")) == "x = -z, y = 0, z is free"
+}
+
 test "a fraction is written with a slash" {
   row = Equation { coefficients: [1], constant: Fraction { numerator: -3, denominator: 2 } }
   expect aligned([row]) == ["x = -3/2"] and solution([row]) == "x = -3/2"

@@ -119,7 +119,8 @@ fn operations(tally: Tally) -> Text {
     (tally.substitutions, "substitution"),
   ]
   used = kinds.filter(((count, _)) => count > 0).map(((count, noun)) => counted(count, noun))
-  "{counted(tally.total(), "operation")}: {used.join(", ")}"
+  total = counted(tally.total(), "operation")
+  if used.is_empty() { total } else { "{total}: {used.join(", ")}" }
 }
 
 fn counted(count: Int, noun: Str) -> Text { count.with_noun(noun, "{noun}s") }

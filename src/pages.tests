@@ -78,3 +78,7 @@ test "a scaling has a line of its own, and is counted before the eliminations" {
   expect working(key).contains("  Scale        2R2        R2:  -12x + 18y = 4\n")
   expect operations(Tally.of(key)) == "2 operations: 1 scaling, 1 elimination"
 }
+
+test "a working with nothing to do has a bare count" {
+  expect operations(Tally.of(method.solve(matrix("1 0 3; 0 1 2"), usual_limits))) == "0 operations"
+}
