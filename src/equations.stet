@@ -8,8 +8,9 @@ pub data Limits { max_number: Positive, max_denominator: Positive }
 
 // Why a working is discarded.
 pub type Ugliness =
-  | over_limit      // A number or a denominator is too large.
-  | stray_fraction  // A fraction would appear that isn't a value in the answer.
+  | over_limit         // A number is too far from 0.
+  | large_denominator  // A denominator is over its own limit.
+  | stray_fraction     // A fraction would appear that isn't a value in the answer.
 
 pub data Fraction { numerator: Int, denominator: Positive = 1 }
 
@@ -129,7 +130,9 @@ pub fn Equation.check(self, limits: Limits) {
 
   for coefficient in @coefficients { _ = limits.admit(coefficient) }
   _ = limits.admit(@constant.numerator)
-  if limits.admit(@constant.denominator) > limits.max_denominator { fail Ugliness.over_limit }
+  if limits.admit(@constant.denominator) > limits.max_denominator {
+    fail Ugliness.large_denominator
+  }
 }
 
 pub spec fn divides(divisor: Int, number: Int) -> Bool { divisor != 0 and number % divisor == 0 }
@@ -237,7 +240,7 @@ pub fn Equation.divided_by(self, divisor: Int, limits: Limits) -> Equation {
   common = limits.admit(@constant.numerator).gcd(limits.admit(divisor)) * divisor.sign()
   numerator = exact_quotient(@constant.numerator, common, limits)
   denominator = exact_quotient(divisor, common, limits)
-  if denominator > limits.max_denominator { fail Ugliness.over_limit }
+  if denominator > limits.max_denominator { fail Ugliness.large_denominator }
   quotient = Equation { coefficients, constant: Fraction { numerator, denominator } }
   proof cancelling_leaves_no_disguise(@constant.numerator, divisor, quotient.constant)
   prove every point: Point { holds(quotient, point) == holds(self, point) } by {

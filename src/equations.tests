@@ -9,7 +9,7 @@ test "a number may reach the limit on either side, but not pass it" {
   expect Equation([1, each(13, -13)], 1).check(limits) fails :over_limit
   expect Equation([1, 1], -13).check(limits) fails :over_limit
   expect solved(1, 4).check(limits) succeeds
-  expect solved(1, 5).check(limits) fails :over_limit
+  expect solved(1, 5).check(limits) fails :large_denominator
 }
 
 test "the least factor is the first that counting up would find" {
@@ -39,7 +39,7 @@ test "dividing leaves the constant in lowest terms, with its sign on top" {
   expect Equation([0, -4], 6).divided_by(-4, limits) == solved(-3, 2)
   expect Equation([0, -4], 0).divided_by(-4, limits) == solved(0, 1)
   expect Equation([0, 10], 5).divided_by(10, limits) == solved(1, 2)
-  expect Equation([0, 5], 1).divided_by(5, limits) fails :over_limit
+  expect Equation([0, 5], 1).divided_by(5, limits) fails :large_denominator
   expect Equation([2, 3], 4).divided_by(2, limits) fails :stray_fraction
 }
 

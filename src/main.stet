@@ -1,33 +1,46 @@
 // worksheets [OPTIONS] PROBLEM...
+// worksheets [OPTIONS] --work
 //
 // Reads the teacher's request from the command line, and prints the sheets and then their keys.
+// With --work, it works one problem from standard input instead.
 import cli
 import io
 import system
-import ./equations { Limits, Positive }
+import ./equations { Limits, Positive, Ugliness }
 import ./lessons { Exercise, Impossible, Lessons, SystemSize }
+import ./method { Key }
 import ./pages
+import ./reading { Unreadable }
 import ./search { Request, Sheet, Shortfall }
 
 // Prints equally hard sheets of simultaneous equations, and a worked key to each.
 data Options {
   // each problem's lessons: plain, or any of swap, fraction, free and contradiction joined by +
-  problems: Problems,
+  problems: List<Lessons>,
   size: SystemSize = 3,           // how many equations and unknowns a problem has
   sheets: Positive = 30,          // how many different sheets to make
   max_number: Positive = 20,      // no number in a key is further from 0 than this
   max_denominator: Positive = 4,  // no denominator in a key is larger than this
   set: Int = 1,                   // another number gives other problems
   print: Pages = :both,           // which pages to print
+  // work one problem from standard input instead, with an equation such as 2x + 3y = 12 on each
+  // line
+  work: Bool,
 }
+  where work or problems.size > 0, "too few arguments for PROBLEM...: expected at least 1",
+    not work or problems.size == 0,
+    "--work reads its problem from standard input, and takes no lesson"
 
-type Problems = List<Lessons> where it.size > 0
 type Pages = sheets | keys | both
 
 Options is cli.Cli { problems as "PROBLEM", print as "--print" }
 
 // A printer starts a new page at a form feed.
 const page_break = "\u{c}\n"
+
+fn Options.limits(self) -> Limits {
+  Limits { max_number: @max_number, max_denominator: @max_denominator }
+}
 
 fn request_for(options: Options) -> Request {
   // The search is held to what the teacher asked for.
@@ -47,8 +60,7 @@ fn request_for(options: Options) -> Request {
     exercises.push(Exercise(options.size, wanted) catch e { fail Refusal { wanted, reason: e } })
   }
 
-  limits = Limits { max_number: options.max_number, max_denominator: options.max_denominator }
-  Request { exercises, sheets: options.sheets, limits, seed: options.set }
+  Request { exercises, sheets: options.sheets, limits: options.limits(), seed: options.set }
 }
 
 data Refusal { wanted: Lessons, reason: Impossible }
@@ -103,6 +115,38 @@ fn print_pages(sheets: [Sheet], options: Options) {
   })
 }
 
+fn work_problem(options: Options) -> u8 {
+  input = io.read_stdin() catch e { return report(2, "couldn't read the problem: {e}") }
+  key = method.solve(reading.read_problem(input.utf8_lossy()), options.limits()) catch e {
+    return match e {
+      Unreadable(reason) => report_unreadable(reason)
+      Ugliness(ugliness) => report(1, obstacle(ugliness, options))
+    }
+  }
+
+  print_working(key) catch e { return report(3, "the output is incomplete: {e}") }
+  0
+}
+
+fn print_working(key: Key) { io.write_stdout(pages.worked_problem(key)) }
+
+fn report_unreadable(reason: Unreadable) -> u8 {
+  :mistakes(mistakes) = reason else return report(2, "a problem needs at least 2 equations")
+  for mistake in mistakes { _ = report(2, "{mistake}") }
+  2
+}
+
+fn obstacle(ugliness: Ugliness, options: Options) -> Text {
+  match ugliness {
+    :stray_fraction => "the working needs a fraction that isn't the constant left by a division"
+    :large_denominator =>
+      "the working has a denominator over {options.max_denominator}; raise --max-denominator"
+    :over_limit if options.max_number == Int.max_value() =>
+      "the working has a number beyond the largest --max-number"
+    :over_limit => "the working has a number beyond {options.max_number}; raise --max-number"
+  }
+}
+
 fn report(exit_code: u8, message: Str) -> u8 {
   io.report(exit_code, "worksheets: {system.unquoted_line(message)}")
 }
@@ -118,6 +162,7 @@ fn main() -> u8 {
   }
 
   options = cli.read<Options>("worksheets") catch e { return cli.report(e) }
+  if options.work { return work_problem(options) }
   request = request_for(options) catch refusal { return report(2, refusal.message()) }
   sheets = search.make_sheets(request) catch shortfall {
     return report_shortfall(shortfall, options)

@@ -60,5 +60,5 @@ test "a number over the limit is ugly, wherever it is" {
   expect worked("3 1 4; 2 7 1") fails :over_limit     // in a scaled row, 3 * 7
   expect worked("1 1 7; 3 4 20") fails :over_limit    // only in the product, 3 * 7
   expect worked("1 1 12; 1 2 -12") fails :over_limit  // in the difference
-  expect worked("1 0 1; 0 5 1") fails :over_limit     // in the denominator
+  expect worked("1 0 1; 0 5 1") fails :large_denominator
 }

@@ -33,11 +33,15 @@ pub fn key_page(sheet: Sheet, number: Int, seed: Int) -> Text {
   total = sheet.keys.sum(key => key.steps.size)
   var page = "Key to sheet {label(sheet, number, seed)}: {counted(total, "operation")}\n"
   for at, key in sheet.keys {
-    page.add("\nProblem {at + 1} ({Lessons.of(key)})\n\n{working(key)}\n")
-    page.add("  Answer: {answer(key)}\n  {operations(Tally.of(key))}\n")
+    page.add("\nProblem {at + 1} ({Lessons.of(key)})\n\n{worked_problem(key)}")
   }
 
   page
+}
+
+// One problem's working, answer and count.
+pub fn worked_problem(key: Key) -> Text {
+  "{working(key)}\n  Answer: {answer(key)}\n  {operations(Tally.of(key))}\n"
 }
 
 // This is on both pages, so that a sheet isn't marked against the key to other problems.

@@ -14,6 +14,22 @@ pub type Fault =
 
 pub data Mistake { line_number: Int, fault: Fault }
 
+pub Mistake is Shown {
+  fn text(self) -> Text {
+    reason = match @fault {
+      :malformed => "expected an equation in whole numbers, such as 2x - y = 3"
+      :no_unknown => "there's no unknown on the left"
+      :repeated_unknown(name) => "{name} appears twice"
+      :foreign_unknown(name, size) => {
+        range = "{unknown_name(0, size)} to {unknown_name(size - 1, size)}"
+        "with {size} equations, the unknowns are {range}, and {name} isn't one"
+      }
+    }
+
+    "line {@line_number}: {reason}"
+  }
+}
+
 pub type Unreadable = too_few_equations | mistakes(List<Mistake>)
 
 // An equation as it was typed. A number is none if it's too long for an Int.
