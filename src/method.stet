@@ -8,7 +8,15 @@ import ./equations {
 part steps
 
 // Multiplies the row `row`, so that a whole multiple of the row `source` gets rid of an unknown.
-pub data Scaling { unknown: Size, row: Size, source: Size, factor: Int, product: Equation }
+pub data Scaling {
+  unknown: Size,
+  row: Size,
+  source: Size,
+  upper: Equation,  // The source,
+  lower: Equation,  // and the row, as they stand just before the scaling.
+  factor: Int,
+  product: Equation,
+}
 
 // Takes `multiplier` times the row `source` away from the row `row`, to get rid of an unknown.
 pub data Subtraction {
@@ -171,11 +179,12 @@ fn Working.scale(edit self, unknown: Size, row: Size, source: Size) {
   proved require needs_scaling(@rows, unknown, row, source)
   claim if succeeds { is_scaled(@rows, old @rows, row) }
 
-  pivot = @rows[source].coefficients[unknown]
-  factor = least_factor(@rows[row].coefficients[unknown], pivot)
-  product = @rows[row].times(factor, @limits)
+  upper = @rows[source]
+  lower = @rows[row]
+  factor = least_factor(lower.coefficients[unknown], upper.coefficients[unknown])
+  product = lower.times(factor, @limits)
   @rows[row] = product
-  @steps.push(:scale(Scaling { unknown, row, source, factor, product }))
+  @steps.push(:scale(Scaling { unknown, row, source, upper, lower, factor, product }))
 }
 
 type Direction = forward | backward

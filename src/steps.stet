@@ -26,7 +26,9 @@ pub spec fn follows(step: Step, rows: [Equation]) -> Bool {
   opaque
   match step {
     :swap(upper, lower, raised, lowered) => rows.get(lower) == raised and rows.get(upper) == lowered
-    :scale(s) => s.row < rows.size and is_product(s.product, rows[s.row], s.factor)
+    :scale(s) => rows.get(s.source) == s.upper
+      and rows.get(s.row) == s.lower
+      and is_product(s.product, s.lower, s.factor)
     :divide(row, divisor, quotient) =>
       row < rows.size and divisor != 0 and is_product(rows[row], quotient, divisor)
     :eliminate(s) | :substitute(s) => s.row < rows.size
