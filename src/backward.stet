@@ -64,7 +64,7 @@ fn Draft.fraction(self, edit rng: Rng) -> Fraction {
 // division, they have to share it.
 fn Draft.fraction_row(self, edit rng: Rng) -> Int {
   rank = @exercise.rank()
-  if @exercise.has_lone_unknown() and @exercise.scaled_rows() == 1 { return rank - 1 }
+  if @exercise.has_lone_unknown() and @exercise.divided_rows() == 1 { return rank - 1 }
   rng.below(rank)
 }
 
@@ -77,13 +77,13 @@ fn Draft.undo_substitution(self, edit rows: List<Equation>, edit rng: Rng) {
   rank = @exercise.rank()
   may_lead_with_one =
     numbers(0, rank).filter(row => rows[row].constant.is_whole() and not @stays_alone(row))
-  unscaled = rng.sample(may_lead_with_one, rank - @exercise.scaled_rows())
+  undivided = rng.sample(may_lead_with_one, rank - @exercise.divided_rows())
   for source in 0..rank {
     for row in 0..source {
       rows[row] = @plus_multiple(rows[row], rows[source], edit rng)
     }
 
-    if unscaled.has(source) { continue }
+    if undivided.has(source) { continue }
 
     // A leading 1 would leave nothing to divide, and -y = 7 would give y away.
     var leading = @multiplier_for(rows[source], edit rng)

@@ -1,4 +1,5 @@
 // What the teacher asks of a problem, and whether a worked key delivers it.
+import ./dodging { is_forced }
 import ./equations { has_unknown }
 import ./method { Key, Step, calls_for_swap, follows, has_absurd_row, is_called_for, rows_after }
 import ./solutions {
@@ -9,6 +10,7 @@ pub type SystemSize = Int where it >= 2, "must be at least 2"
 
 pub data Lessons {
   swaps: Size = 0,
+  scalings: Size = 0,
   free_variables: Size = 0,
   fractions: Size = 0,
   contradictions: Size = 0,
@@ -17,6 +19,7 @@ pub data Lessons {
 pub Lessons is Shown {
   fn text(self) -> Text {
     words = "+swap".repeat(@swaps)
+      + "+scale".repeat(@scalings)
       + "+fraction".repeat(@fractions)
       + "+free".repeat(@free_variables)
       + "+contradiction".repeat(@contradictions)
@@ -25,7 +28,7 @@ pub Lessons is Shown {
 }
 
 pub Lessons is FromText {
-  misfit = "must be plain, or any of swap, fraction, free and contradiction joined by +"
+  misfit = "must be plain, or any of swap, scale, fraction, free and contradiction joined by +"
 
   // Reads "plain", or lessons joined by plus signs, as in "swap+fraction".
   fn read(text: Str) -> Lessons? {
@@ -34,6 +37,7 @@ pub Lessons is FromText {
     for word in text.split('+') {
       match word {
         "swap" => lessons.swaps += 1
+        "scale" => lessons.scalings += 1
         "free" => lessons.free_variables += 1
         "fraction" => lessons.fractions += 1
         "contradiction" => lessons.contradictions += 1
@@ -48,7 +52,18 @@ pub Lessons is FromText {
 // Returns the size of the smallest system that can teach these lessons. A free variable or a
 // contradiction uses up a row, and swaps are among those that are left.
 pub fn Lessons.least_size(self) -> SystemSize {
-  max(2, 1 + @swaps + @free_variables + @contradictions)
+  var size = max(2, 1 + @swaps + @free_variables + @contradictions)
+
+  // An elimination that leaves 0 = 0 is between rows in proportion, so its scaling could be dodged.
+  while @eliminations(size) - @free_variables < @scalings { size += 1 }
+  size
+}
+
+fn Lessons.rank(self, size: Int) -> Int { size - @free_variables - @contradictions }
+
+fn Lessons.eliminations(self, size: Int) -> Int {
+  rank = @rank(size)
+  rank * (rank - 1) / 2 + rank * (size - rank) - @swaps
 }
 
 // How many operations of each kind a working has.
@@ -121,6 +136,7 @@ pub fn Lessons.of(key: Key) -> Lessons {
   Lessons {
     // Moving 0 = 0 out of the way teaches nothing, so that isn't a forced swap.
     swaps: key.steps.count(step => step is :swap(_, _, _, lowered) and lowered.unknown_count() > 0),
+    scalings: key.steps.count(step => step is :scale(scaling) and is_forced(scaling)),
     free_variables: key.rows.count(row => row.unknown_count() == 0 and not row.is_contradiction()),
     fractions: key.rows.count(row => not row.constant.is_whole()),
     contradictions: key.rows.count(row => row.is_contradiction()),
@@ -143,10 +159,13 @@ pub fn Exercise.new(size: SystemSize, lessons: Lessons) -> Exercise {
 }
 
 // Returns how many equations still have an unknown once elimination is over.
-pub fn Exercise.rank(self) -> Int { @size - @lessons.free_variables - @lessons.contradictions }
+pub fn Exercise.rank(self) -> Int { @lessons.rank(@size) }
 
-// Returns how many of those don't lead with 1. One is left at 1, unless the fraction needs it.
-pub fn Exercise.scaled_rows(self) -> Int { max(@rank() - 1, @lessons.fractions) }
+// Returns how many of those don't lead with 1. One is left at 1, unless the fraction needs it or
+// there's a scaling.
+pub fn Exercise.divided_rows(self) -> Int {
+  if @lessons.scalings > 0 { @rank() } else { max(@rank() - 1, @lessons.fractions) }
+}
 
 // A swap at every turn carries the first equation to the bottom, so it has only the last unknown.
 pub fn Exercise.has_lone_unknown(self) -> Bool { @lessons.swaps == @size - 1 }
@@ -155,14 +174,13 @@ pub fn Exercise.has_lone_unknown(self) -> Bool { @lessons.swaps == @size - 1 }
 // any, apart from the one that forces each swap.
 pub fn Exercise.tally(self) -> Tally {
   rank = @rank()
-  pairs = rank * (rank - 1) / 2
   has_answer = @lessons.contradictions == 0
   Tally {
     swaps: @lessons.swaps,
-    scalings: 0,
-    eliminations: pairs + rank * (@size - rank) - @lessons.swaps,
-    divisions: if has_answer { @scaled_rows() } else { 0 },
-    substitutions: if has_answer { pairs } else { 0 },
+    scalings: @lessons.scalings,
+    eliminations: @lessons.eliminations(@size),
+    divisions: if has_answer { @divided_rows() } else { 0 },
+    substitutions: if has_answer { rank * (rank - 1) / 2 } else { 0 },
   }
 }
 

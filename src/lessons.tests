@@ -14,6 +14,10 @@ test "lessons are read in any order, and may repeat" {
   expect Lessons.read(each("", "swap+", "swaps", "plain+swap")) is none
 }
 
+test "scale follows swap in a label" {
+  expect Lessons.read("free+scale+fraction+swap+scale")?.text() == "swap+scale+scale+fraction+free"
+}
+
 test lessons_in {
   "1 1 3; 1 2 5"              => "plain"
   "1 1 3; 2 4 10"             => "plain"
@@ -23,6 +27,8 @@ test lessons_in {
   "1 2 4; 2 4 9"              => "contradiction"
   "0 2 3; 1 2 4"              => "swap+fraction"
   "1 1 1 1; 2 2 2 2; 3 3 3 3" => "free+free"
+  "2 3 5; 3 4 7"              => "scale"
+  "4 -6 1; -6 9 2"            => "scale+contradiction"
 }
 
 test "moving 0 = 0 down isn't a forced swap" {
@@ -39,6 +45,47 @@ test "lessons that no system of the size can teach are refused" {
   ) fails :contradiction_with_answer
   expect exercise(2, each("swap+swap", "swap+free", "free+free")) fails :needs_size(3)
   expect exercise(3, each("swap+swap", "swap+free", "free+free")) succeeds
+}
+
+fn least_size(lessons: Text, scalings: Size) -> Int {
+  Lessons { ..(Lessons.read(lessons) else panic("not lessons")), scalings }.least_size()
+}
+
+test least_size {
+  "plain", 1          => 2
+  "plain", 2          => 3
+  "plain", 3          => 3
+  "plain", 4          => 4
+  "plain", 7          => 5
+  "fraction", 1       => 2
+  "contradiction", 1  => 2
+  "contradiction", 3  => 3
+  "swap", 1           => 3
+  "swap", 3           => 4
+  "swap+swap", 1      => 3
+  "swap+swap+swap", 1 => 4
+  "free", 1           => 3
+  "free", 2           => 3
+  "free", 3           => 4
+  "swap+free", 2      => 4
+  "free+free", 1      => 4
+  "free+free", 3      => 4
+  "free+free", 4      => 5
+}
+
+test "a scaling adds a division, and leaves the other operations as they were" {
+  lessons = each("swap", "fraction", "free", "swap+swap", "contradiction")
+  size = each(3, 4, 9)
+  without = exercise(size, lessons).tally()
+  divisions = if lessons == "contradiction" { 0 } else { without.divisions + 1 }
+  expect exercise(size, "scale+{lessons}").tally() == Tally { ..without, scalings: 1, divisions }
+}
+
+test "only a scaling that can't be dodged meets an exercise" {
+  expect exercise(2, "scale").is_met_by(worked("2 3 5; 3 4 7"))
+  expect not exercise(2, "scale").is_met_by(worked("2 3 5; 3 5 8"))  // y needs no dividing.
+  expect not exercise(2, each("scale", "plain")).is_met_by(worked("2 3 5; 1 1 2"))
+  expect not exercise(2, "plain").is_met_by(worked("2 3 5; 3 5 8"))
 }
 
 fn operations(size: SystemSize, lessons: Text) -> (Int, Int, Int, Int) {

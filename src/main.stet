@@ -15,7 +15,8 @@ import ./search { Request, Sheet, Shortfall }
 
 // Prints equally hard sheets of simultaneous equations, and a worked key to each.
 data Options {
-  // each problem's lessons: plain, or any of swap, fraction, free and contradiction joined by +
+  // each problem's lessons: plain, or any of swap, scale, fraction, free and contradiction joined
+  // by +
   problems: List<Lessons>,
   size: SystemSize = 3,           // how many equations and unknowns a problem has
   sheets: Positive = 30,          // how many different sheets to make
@@ -69,7 +70,7 @@ fn Refusal.message(self) -> Text {
   match @reason {
     :second_fraction => "{@wanted}: a problem can have only one fraction"
     :contradiction_with_answer =>
-      "{@wanted}: a contradiction ends the working, so only swaps can go with it"
+      "{@wanted}: a contradiction ends the working, so only swaps and scalings can go with it"
     :needs_size(least) => "{@wanted}: this needs a --size of at least {least}"
   }
 }

@@ -56,11 +56,13 @@ test "an impossible request is refused with the reason" with scenarios {
   with_tool(() => {
     expect run_command("--size 2 plain free+swap")
       == refused(2, "swap+free: this needs a --size of at least 3")
+    expect run_command("--size 2 plain scale+free")
+      == refused(2, "scale+free: this needs a --size of at least 3")
     expect run_command("fraction+fraction")
       == refused(2, "fraction+fraction: a problem can have only one fraction")
     expect run_command("free+contradiction") == refused(
       2,
-      "free+contradiction: a contradiction ends the working, so only swaps can go with it",
+      "free+contradiction: a contradiction ends the working, so only swaps and scalings can go with it",
     )
     expect run_command("--size 1000 plain")
       == refused(1, "a system this large is beyond the search; lower --size")
