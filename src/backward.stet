@@ -1,8 +1,10 @@
 // Builds a problem from its answer, by undoing the taught method one step at a time. What it builds
 // is only a proposal, which still has to be solved and judged.
 import random { Rng }
-import ./equations { Equation, Fraction, Limits, Positive }
+import ./equations { Equation, Fraction, Limits, Positive, Ugliness, least_factor }
 import ./lessons { Exercise }
+
+part scalings
 
 // How many multipliers to try for one step. Starting over at the first that doesn't fit would
 // almost never finish a large system.
@@ -37,10 +39,10 @@ pub fn Draft.answer(self, edit rng: Rng) -> List<Equation> {
 }
 
 // Fails with an Ugliness if the numbers outgrow the limits on the way.
-pub fn Draft.problem(self, take answer: List<Equation>, edit rng: Rng) -> List<Equation> {
-  var rows = answer
+pub fn Draft.problem(self, answer: [Equation], edit rng: Rng) -> List<Equation> {
+  var rows = copy answer
   @undo_substitution(edit rows, edit rng)
-  @undo_elimination(edit rows, edit rng)
+  @undo_elimination(edit rows, answer, edit rng)
   rows
 }
 
@@ -86,13 +88,13 @@ fn Draft.undo_substitution(self, edit rows: List<Equation>, edit rng: Rng) {
     if undivided.has(source) { continue }
 
     // A leading 1 would leave nothing to divide, and -y = 7 would give y away.
-    var leading = @multiplier_for(rows[source], edit rng)
+    var leading = @leading_for(rows[source], edit rng)
     if leading == 1 or (leading == -1 and @stays_alone(source)) { leading *= 2 }
     rows[source] = rows[source].times(leading, @limits)
   }
 }
 
-fn Draft.undo_elimination(self, edit rows: List<Equation>, edit rng: Rng) {
+fn Draft.undo_elimination(self, edit rows: List<Equation>, answer: [Equation], edit rng: Rng) {
   rank = @exercise.rank()
 
   // A swap teaches more when its zero only shows up in the working, so the first row is swapped
@@ -100,14 +102,26 @@ fn Draft.undo_elimination(self, edit rows: List<Equation>, edit rng: Rng) {
   swaps = @exercise.lessons.swaps
   first_swappable = if swaps < rank - 1 { 1 } else { 0 }
   swapped = rng.sample(numbers(first_swappable, rank - 1), swaps)
+  all_plans = @plan_scalings(swapped, edit rng)
   for top in reverse 0..rank {
-    is_swapped = swapped.has(top)
+    plans = all_plans.filter(plan => plan.source == top)
+    if not plans.is_empty() { rows[top] = @source_for(plans, rows, answer, edit rng) }
+    for row in first_mixed(top, swapped)..rows.size {
+      rows[row] = if plans.first_where(plan => plan.row == row) is some(plan) {
+        @undo_scaling(plan, rows)
+      } else {
+        @plus_multiple(rows[row], rows[top], edit rng)
+      }
+    }
 
-    // The row that's swapped to the top has to go on lacking this unknown.
-    first_mixed = if is_swapped { top + 2 } else { top + 1 }
-    for row in first_mixed..rows.size { rows[row] = @plus_multiple(rows[row], rows[top], edit rng) }
-    if is_swapped { rows.swap(top, top + 1) }
+    if swapped.has(top) { rows.swap(top, top + 1) }
   }
+}
+
+// Returns the first row that the top row's unknown is eliminated from. The row that's swapped to
+// the top has to go on lacking that unknown.
+fn first_mixed(top: Int, swapped: [Int]) -> Int {
+  if swapped.has(top) { top + 2 } else { top + 1 }
 }
 
 fn Draft.plus_multiple(self, row: Equation, source: Equation, edit rng: Rng) -> Equation {
@@ -116,13 +130,24 @@ fn Draft.plus_multiple(self, row: Equation, source: Equation, edit rng: Rng) -> 
     return row.minus(source.times(-multiplier, @limits), @limits) catch :over_limit { continue }
   }
 
-  fail equations.Ugliness.over_limit
+  fail Ugliness.over_limit
 }
 
 // Draws a multiplier that makes the equation whole.
 fn Draft.multiplier_for(self, equation: Equation, edit rng: Rng) -> Int {
-  denominator = equation.constant.denominator
-  nonzero(@reach.ceil_div(denominator), edit rng) * denominator
+  multiple_of(equation.constant.denominator, @reach, edit rng)
+}
+
+// Draws a row's first coefficient. A scaling tends to leave a large one, as 2x + 3y and 3x + 2y
+// leave -5y, so keeping those small would only give equations that are nearly in proportion.
+fn Draft.leading_for(self, equation: Equation, edit rng: Rng) -> Int {
+  reach = if @exercise.lessons.scalings > 0 { @largest_value() } else { @reach }
+  multiple_of(equation.constant.denominator, reach, edit rng)
+}
+
+// Draws a multiple that's within reach, or as little beyond it as can be.
+fn multiple_of(step: Positive, reach: Positive, edit rng: Rng) -> Int {
+  nonzero(reach.ceil_div(step), edit rng) * step
 }
 
 fn nonzero(largest: Positive, edit rng: Rng) -> Int {

@@ -1,4 +1,4 @@
-import ./lessons { Lessons }
+import ./lessons { Lessons, Tally }
 import ./method
 
 // These are so wide that no draft outgrows them.
@@ -32,6 +32,23 @@ test "solving a draft meets its exercise, and leads back to its answer" (seed: u
         key.rows == answer
       }
     }
+  }
+}
+
+test "a draft with scalings has the planned operations, and leads back to its answer" (seed: u32) {
+  var rng = random.new(seed)
+  size = rng.between(2, 5)
+  for without in every_exercise(size) {
+    lessons = Lessons { ..without.lessons, scalings: rng.between(1, 3) }
+    exercise = Exercise(size, lessons) catch _ { continue }
+    draft = Draft { exercise, limits: roomy, reach: rng.between(1, 5) }
+    answer = draft.answer(edit rng)
+
+    // Not every plan has a source that suits it, and the search then tries another.
+    problem = draft.problem(answer, edit rng) catch :stray_fraction { continue }
+    key = method.solve(problem, roomy)
+    expect Tally.of(key) == exercise.tally()
+    expect key.has_contradiction() or key.rows == answer
   }
 }
 

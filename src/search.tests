@@ -21,6 +21,17 @@ test "thirty sheets of every lesson have no duplicates" {
   expect Set.of(problems.map(problem => fingerprint(problem))).size == 7 * 30
 }
 
+test "a scaling, alone or with any other lesson that there's room for, fills thirty sheets" {
+  size = each(2, 3, 4)
+  other = each("", "+fraction", "+contradiction", "+swap", "+free", "+scale")
+  if size == 2 and other is "+swap" | "+free" | "+scale" {
+    expect exercise(size, "scale{other}") fails :needs_size(3)
+  } else {
+    expect make_sheets(Request { ..request(size, "scale{other}", 30), effort: 2_000_000 }).size
+      == 30
+  }
+}
+
 test "a seed repeats its set, and more sheets leave the first ones alone" (seed: Int) {
   few = problems_of(make_sheets(Request { ..request(3, "swap free", 2), seed }))
   more = problems_of(make_sheets(Request { ..request(3, "swap free", 3), seed }))
@@ -70,7 +81,8 @@ test "the usual effort tries size 368, and no larger" {
 
 test "wide limits leave answers and multipliers within 8" (seed: Int) {
   limits = Limits { max_number: 1_000_000, max_denominator: 1_000_000 }
-  wanted = Request { ..request(3, "plain swap+fraction free contradiction", 1), limits, seed }
+  problems = "plain swap+fraction free contradiction scale scale+fraction"
+  wanted = Request { ..request(3, problems, 1), limits, seed }
   for key in make_sheets(wanted)[0].keys {
     // A contradiction stops early, so its other rows are working and not an answer.
     for row in key.rows.filter(row => row.is_contradiction() or not key.has_contradiction()) {
@@ -81,6 +93,8 @@ test "wide limits leave answers and multipliers within 8" (seed: Int) {
       if step is :eliminate(subtraction) | :substitute(subtraction) {
         expect subtraction.multiplier.abs() <= 8
       }
+
+      if step is :scale(scaling) { expect scaling.factor <= 8 }
     }
   }
 }

@@ -1,0 +1,95 @@
+// Undoes a scaling and its elimination, by adding a multiple of the source to the row and dividing
+// the sum by the factor. That would seldom come out whole by luck, so the source is made to suit.
+part of backward
+
+// How many coefficients to try for one term of a source. About one in `factor` will suit.
+const draws_per_term = 16
+
+// The working is to scale `row` by `factor`, and then take away `multiplier` times `source`.
+data Plan { row: Int, source: Int, factor: Positive, multiplier: Int }
+
+fn Draft.plan_scalings(self, swapped: [Int], edit rng: Rng) -> List<Plan> {
+  lessons = @exercise.lessons
+  if lessons.scalings == 0 { return [] }
+
+  // With a free variable, the last source's eliminations all leave 0 = 0, and have no room.
+  sources = if lessons.free_variables > 0 { @exercise.rank() - 1 } else { @exercise.rank() }
+  var places = List<(Int, Int)>()
+  for source in 0..sources {
+    for row in first_mixed(source, swapped)..@exercise.size { places.push((row, source)) }
+  }
+
+  rng.sample(places, lessons.scalings).map(((row, source)) => @plan(row, source, edit rng))
+}
+
+// The two coefficients will be in the ratio of the factor to the multiplier. If those share no
+// divisor, no smaller factor would do, and if neither is 1, neither coefficient divides the other.
+fn Draft.plan(self, row: Int, source: Int, edit rng: Rng) -> Plan {
+  largest = @reach + 2
+  loop {
+    factor = rng.between(2, largest)
+    multiplier = nonzero(largest, edit rng)
+    if multiplier.abs() > 1 and multiplier.gcd(factor) == 1 {
+      return Plan { row, source, factor, multiplier }
+    }
+  }
+}
+
+// Builds the source of these plans afresh from the answer, one term at a time, so that each plan's
+// factor will divide its sum. The free variables and the constant follow from the other terms.
+fn Draft.source_for(
+  self,
+  plans: [Plan],
+  rows: [Equation],
+  answer: [Equation],
+  edit rng: Rng,
+) -> Equation {
+  top = plans[0].source
+  var step = 1
+  for plan in plans {
+    step = @limits.admit(i128(step) * least_factor(step, plan.factor))
+  }
+
+  step = @limits.admit(i128(step) * answer[top].constant.denominator)
+
+  var source = answer[top].times(multiple_of(step, @reach, edit rng), @limits)
+  for unknown in top + 1..@exercise.rank() {
+    coefficient = @coefficient_for(plans, rows, unknown, answer[unknown], edit rng)
+    source = source.minus(answer[unknown].times(-coefficient, @limits), @limits)
+  }
+
+  // With no answer to agree with, the constant can be what keeps the row from having a factor.
+  if @exercise.lessons.contradictions > 0 {
+    source.constant.numerator = nonzero(@largest_value(), edit rng)
+  }
+
+  source
+}
+
+// A scaled row's coefficient has to be whole, and has to cancel any denominator in the answer.
+fn Draft.coefficient_for(
+  self,
+  plans: [Plan],
+  rows: [Equation],
+  unknown: Int,
+  solved: Equation,
+  edit rng: Rng,
+) -> Int {
+  for _ in 0..draws_per_term {
+    coefficient = multiple_of(solved.constant.denominator, @reach + 1, edit rng)
+    suits = plans.all(plan => {
+      sum = rows[plan.row].coefficients[unknown] + i128(plan.multiplier) * coefficient
+      sum % (plan.factor * solved.constant.denominator) == 0
+    })
+
+    if suits { return coefficient }
+  }
+
+  fail Ugliness.stray_fraction
+}
+
+fn Draft.undo_scaling(self, plan: Plan, rows: [Equation]) -> Equation {
+  scaled = rows[plan.row].minus(rows[plan.source].times(-plan.multiplier, @limits), @limits)
+  if scaled.constant.numerator % plan.factor != 0 { fail Ugliness.stray_fraction }
+  scaled.divided_by(plan.factor, @limits)
+}
