@@ -46,6 +46,8 @@ def unfillable_requests():
             for last in ("swap", "free", "contradiction"):
                 yield ["plain", "+".join(["swap"] * (rows - 1) + [last])], size, 1
 
+    yield ["scale+scale"], 3, 1  # A smaller system has too few eliminations for these,
+    yield ["scale+scale"], 4, 1  # but here one has room.
     yield ["free"], 2, 1  # This runs out after some sheets.
     yield ["free"] * 5, 2, 1  # This runs out on the first.
     yield ["+".join(["free"] * 29)], 30, 2**63 - 1  # No limit is higher than this.

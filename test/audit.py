@@ -10,8 +10,9 @@ import subprocess
 from collections import Counter
 from fractions import Fraction
 from itertools import combinations
+from math import gcd
 
-KINDS = {"Swap": "swap", "Eliminate": "elimination", "Divide": "division", "Substitute": "substitution"}
+KINDS = {"Swap": "swap", "Scale": "scaling", "Eliminate": "elimination", "Divide": "division", "Substitute": "substitution"}
 
 
 def names_for(size):
@@ -36,6 +37,14 @@ def read_terms(text, names):
 def read_equation(text, names):
     left, right = text.split("=")
     return read_terms(left, names)[:-1] + [read_number(right)]
+
+
+def check_forced(upper, lower, column):
+    """Checks that a student can't dodge a scaling between these rows."""
+    for at in (0, 1) if len(upper) == 3 else (column,):
+        a, b = upper[at], lower[at]
+        assert a and b and a % b and b % a, "one coefficient divides the other"
+    assert all(gcd(*map(int, row)) == 1 for row in (upper, lower)), "a row has a common factor"
 
 
 def work(problem):
@@ -66,6 +75,11 @@ def work(problem):
             lines.append(("Swap", f"R{top + 1} <-> R{lower + 1}", top, rows[top]))
             lines.append(("", "", lower, rows[lower]))
         for target in having[1:]:
+            if (factor := (rows[target][column] / rows[top][column]).denominator) > 1:
+                check_forced(rows[top], rows[target], column)
+                rows[target] = [factor * n for n in rows[target]]
+                numbers.extend([Fraction(factor), *rows[target]])
+                lines.append(("Scale", f"{factor}R{target + 1}", target, rows[target]))
             subtract("Eliminate", column, target, top)
             if rows[target][-1] and not any(rows[target][:-1]):
                 return lines, rows, numbers
@@ -124,10 +138,10 @@ def check_shape(lines, rows, tally, wanted):
     """Checks the rules in NOTES.md that make a working the same shape in every set."""
     size = len(rows)
     rank = size - wanted["free"] - wanted["contradiction"]
-    expected = Counter(swap=wanted["swap"])
+    expected = Counter(swap=wanted["swap"], scaling=wanted["scale"])
     expected["elimination"] = sum(size - 1 - top for top in range(rank)) - wanted["swap"]
     if not wanted["contradiction"]:
-        expected["division"] = rank - 1 or wanted["fraction"]
+        expected["division"] = rank if wanted["scale"] else rank - 1 or wanted["fraction"]
         expected["substitution"] = sum(range(rank))
         for at, row in enumerate(rows[:rank]):
             assert row[at] == 1, "the free variables aren't the last unknowns"
@@ -147,7 +161,7 @@ def check_key(key, problem, lessons, max_number, max_denominator):
     lines, rows, numbers = work(problem)
     printed = []
     for line in working.split("\n"):
-        purpose, formula, row, equation = re.fullmatch(r" *(.*?) *(R\d+ .*?)? +R(\d+):(.*)", line).groups()
+        purpose, formula, row, equation = re.fullmatch(r" *(.*?) *(\d+R\d+|R\d+ .*?)? +R(\d+):(.*)", line).groups()
         printed.append((purpose, formula or "", int(row) - 1, read_equation(equation, names_for(len(problem)))))
     assert printed == lines, "the key doesn't follow the method"
     assert all(abs(n.numerator) <= max_number and n.denominator <= max_denominator for n in numbers)
@@ -158,11 +172,18 @@ def check_key(key, problem, lessons, max_number, max_denominator):
     assert stated == {"operation": sum(tally.values()), **tally}
 
     wanted = Counter(word for word in lessons.split("+") if word != "plain")
-    assert check_answer(answer.removeprefix("  Answer: "), problem, rows) + Counter(swap=tally["swap"]) == wanted
+    met = Counter(swap=tally["swap"], scale=tally["scaling"])
+    assert check_answer(answer.removeprefix("  Answer: "), problem, rows) + met == wanted
     assert sum(n.denominator > 1 for n in numbers) == wanted["fraction"], "a stray fraction"
     assert sorted(heading.strip(" ()").split("+")) == sorted(lessons.split("+"))
     check_shape(lines, rows, tally, wanted)
     return tally
+
+
+def check_copy(question, key, limits):
+    """Checks that a problem that's copied from a sheet into --work gets what its key has."""
+    worked = subprocess.check_output([os.environ["PROGRAM"], "--work", *limits.split()], input=question, text=True)
+    assert worked == key.split("\n\n", 1)[1], "--work differs from the key"
 
 
 def code_of(numbers):
@@ -172,7 +193,8 @@ def code_of(numbers):
 
 
 def audit(problems, size, max_number=20, max_denominator=4, sheets=30):
-    options = f"--size {size} --max-number {max_number} --max-denominator {max_denominator} --sheets {sheets}"
+    limits = f"--max-number {max_number} --max-denominator {max_denominator}"
+    options = f"--size {size} {limits} --sheets {sheets}"
     print(options, *problems, flush=True)
     output = subprocess.check_output([os.environ["PROGRAM"], *options.split(), *problems], text=True)
     pages = [re.split(r"\nProblem \d+", page) for page in output.split("\f\n")]
@@ -187,6 +209,8 @@ def audit(problems, size, max_number=20, max_denominator=4, sheets=30):
             numbers += [n for row in problem for n in row]
             check_shortcuts(problem, lessons)
             tallies.append(check_key(worked, problem, lessons, max_number, max_denominator))
+            if number <= 5:
+                check_copy(question, worked, limits)
             seen.add(tuple(sorted(tuple(n / next(filter(None, row)) for n in row) for row in problem)))
         total = sum(sum(tally.values()) for tally in tallies)
         label = f"{number} of set 1, code {code_of(numbers)}"
@@ -204,6 +228,16 @@ def every_lesson(size):
             yield "+".join(["swap"] * swaps + ["free"] * free + ["fraction"])
         if swaps < size - 1:
             yield "+".join(["swap"] * swaps + ["contradiction"])
+
+
+def with_scalings(size, count):
+    """Adds this many scalings to each choice of lessons that has room for them."""
+    for lessons in every_lesson(size):
+        words = [word for word in lessons.split("+") if word != "plain"]
+        rank = size - words.count("free") - words.count("contradiction")
+        eliminations = sum(size - 1 - top for top in range(rank)) - words.count("swap")
+        if count <= eliminations - words.count("free"):
+            yield "+".join(words + ["scale"] * count)
 
 
 for size in (2, 3, 4):
@@ -224,5 +258,14 @@ audit(["swap"], 2, max_number=2, sheets=20)
 audit(["swap+fraction"], 2, max_number=2, sheets=12)
 audit(["+".join(["swap"] * 10), "+".join(["swap"] * 10 + ["fraction"])], 11, sheets=3)
 
+for size in (2, 3, 4):
+    audit(list(with_scalings(size, 1)), size)
+    audit(list(with_scalings(size, 1)), size, max_number=100, max_denominator=12, sheets=10)
+audit(list(with_scalings(3, 2)) + list(with_scalings(3, 3)), 3, max_number=100, sheets=10)
+audit(list(with_scalings(4, 2)) + list(with_scalings(4, 3)), 4, max_number=100, sheets=3)
+audit(["+".join(["scale"] * 6)], 4, max_number=1000, sheets=2)
+audit(["scale", "swap+scale+scale+fraction+free", "scale+contradiction"], 11, sheets=3)
+
 # These use up a good share of the problems that exist, so duplicates would be common.
 audit(["plain", "plain", "swap", "free", "contradiction"], 2, max_number=6, max_denominator=1, sheets=120)
+audit(["scale", "scale+fraction", "scale+contradiction"], 2, sheets=200)

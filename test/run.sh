@@ -45,3 +45,13 @@ if [ -w /dev/full ]; then
   test "$code" = 3
   grep -qF 'the output is incomplete' err
 fi
+
+# One scaling, alone or with another lesson, fills thirty sheets within ten seconds.
+for size in 2 3 4; do
+  others='+fraction +contradiction'
+  test $size = 2 || others="$others +swap +free +scale"
+  for other in '' $others; do
+    timeout 10 "$PROGRAM" --size $size "scale$other" > out
+    test "$(grep -c '^Sheet' out)" = 30
+  done
+done
