@@ -5,6 +5,7 @@ It reads only the printed pages, works each sheet again in exact fractions by th
 README.md, and compares that with the key line by line. It shares no code with the program.
 """
 import os
+import random
 import re
 import subprocess
 from collections import Counter
@@ -47,7 +48,7 @@ def check_forced(upper, lower, column):
     assert all(gcd(*map(int, row)) == 1 for row in (upper, lower)), "a row has a common factor"
 
 
-def work(problem):
+def work(problem, is_on_sheet=True):
     """Returns the lines of the working, the last rows, and every number met on the way."""
     rows, size, names = list(problem), len(problem), names_for(len(problem))
     lines = [("" if at else "Given", "", at, row) for at, row in enumerate(rows)]
@@ -70,13 +71,14 @@ def work(problem):
             continue
         pivots.append(column)
         if (lower := having[0]) != top:
-            assert any(rows[top][:-1]), "a swap only moves 0 = 0"
+            assert any(rows[top][:-1]) or not is_on_sheet, "a swap only moves 0 = 0"
             rows[top], rows[lower] = rows[lower], rows[top]
             lines.append(("Swap", f"R{top + 1} <-> R{lower + 1}", top, rows[top]))
             lines.append(("", "", lower, rows[lower]))
         for target in having[1:]:
             if (factor := (rows[target][column] / rows[top][column]).denominator) > 1:
-                check_forced(rows[top], rows[target], column)
+                if is_on_sheet:
+                    check_forced(rows[top], rows[target], column)
                 rows[target] = [factor * n for n in rows[target]]
                 numbers.extend([Fraction(factor), *rows[target]])
                 lines.append(("Scale", f"{factor}R{target + 1}", target, rows[target]))
@@ -155,25 +157,31 @@ def check_shape(lines, rows, tally, wanted):
             assert upper > 0 or wanted["swap"] == rank - 1, "the first row is swapped needlessly"
 
 
-def check_key(key, problem, lessons, max_number, max_denominator):
-    """Checks one problem's key, and returns its operations by kind."""
-    heading, working, ending = key.strip("\n").split("\n\n")
-    lines, rows, numbers = work(problem)
+def check_working(text, problem, lines, rows):
+    """Checks a working, its answer and its count. Returns the operations, and the answer's lessons."""
+    working, ending = text.strip("\n").split("\n\n")
     printed = []
     for line in working.split("\n"):
         purpose, formula, row, equation = re.fullmatch(r" *(.*?) *(\d+R\d+|R\d+ .*?)? +R(\d+):(.*)", line).groups()
         printed.append((purpose, formula or "", int(row) - 1, read_equation(equation, names_for(len(problem)))))
     assert printed == lines, "the key doesn't follow the method"
-    assert all(abs(n.numerator) <= max_number and n.denominator <= max_denominator for n in numbers)
 
     answer, count = ending.split("\n")
     tally = Counter(KINDS[line[0].split()[0]] for line in lines[len(problem):] if line[0])
     stated = {noun: int(n) for n, noun in re.findall(r"(\d+) (\w+?)s?\b", count)}
     assert stated == {"operation": sum(tally.values()), **tally}
+    return tally, check_answer(answer.removeprefix("  Answer: "), problem, rows)
+
+
+def check_key(key, problem, lessons, max_number, max_denominator):
+    """Checks one problem's key, and returns its operations by kind."""
+    heading, text = key.split("\n\n", 1)
+    lines, rows, numbers = work(problem)
+    tally, shown = check_working(text, problem, lines, rows)
+    assert all(abs(n.numerator) <= max_number and n.denominator <= max_denominator for n in numbers)
 
     wanted = Counter(word for word in lessons.split("+") if word != "plain")
-    met = Counter(swap=tally["swap"], scale=tally["scaling"])
-    assert check_answer(answer.removeprefix("  Answer: "), problem, rows) + met == wanted
+    assert shown + Counter(swap=tally["swap"], scale=tally["scaling"]) == wanted
     assert sum(n.denominator > 1 for n in numbers) == wanted["fraction"], "a stray fraction"
     assert sorted(heading.strip(" ()").split("+")) == sorted(lessons.split("+"))
     check_shape(lines, rows, tally, wanted)
@@ -219,6 +227,50 @@ def audit(problems, size, max_number=20, max_denominator=4, sheets=30):
         all_tallies.append(tallies)
     assert len(seen) == sheets * len(problems), "there are duplicates"
     assert all(tallies == all_tallies[0] for tallies in all_tallies), "the sheets aren't equally hard"
+
+
+def audit_work(problem, max_number, max_denominator, rng):
+    """Types a problem into --work, checks what's printed or why nothing is, and says which it was."""
+    typed = ""
+    for row in problem:
+        terms = [f"{int(n):+}{name}" for n, name in zip(row, names_for(len(problem))) if n]
+        rng.shuffle(terms)
+        typed += rng.choice(["", " "]).join([*terms, "=", str(row[-1])]).removeprefix("+") + "\n"
+    limits = f"--max-number {max_number} --max-denominator {max_denominator}"
+    outcome = subprocess.run([os.environ["PROGRAM"], "--work", *limits.split()], input=typed, capture_output=True, text=True)
+    context = f"{limits}\n{typed}{outcome.stdout}{outcome.stderr}"
+
+    lines, rows, numbers = work(problem, is_on_sheet=False)
+    allowed_fractions = sum(purpose == "Divide" and row[-1].denominator > 1 for purpose, _, _, row in lines)
+    obstacles = {
+        "fraction": sum(n.denominator > 1 for n in numbers) > allowed_fractions,
+        "--max-number": any(abs(n.numerator) > max_number for n in numbers),
+        "--max-denominator": any(n.denominator > max_denominator for n in numbers),
+    }
+    if any(obstacles.values()):
+        named = [obstacle for obstacle in obstacles if obstacle in outcome.stderr]
+        assert outcome.returncode == 1 and not outcome.stdout and len(named) == 1 and obstacles[named[0]], context
+        return named[0]
+
+    assert outcome.returncode == 0 and not outcome.stderr, context
+    assert not re.search(r"Answer: .*= 0 [+-]", outcome.stdout), context
+    _, shown = check_working(outcome.stdout, problem, lines, rows)
+    return "+".join(f"answer with {lesson}" for lesson in +shown) or "plain answer"
+
+
+def textbook_problem(rng):
+    """Makes a problem with no regard for lessons or shortcuts. Half have a solution in whole numbers."""
+    size, largest = rng.randint(2, 5), rng.choice([1, 2, 4, 9])
+    values = [rng.randint(-2, 2) for _ in range(size)] if rng.random() < 0.5 else None
+    problem = []
+    while len(problem) < size:
+        side = [rng.randint(-largest, largest) if rng.random() < 0.7 else 0 for _ in range(size)]
+        if problem and rng.random() < 0.15:
+            side = [-n for n in rng.choice(problem)[:-1]]
+        constant = sum(n * value for n, value in zip(side, values)) if values else rng.randint(-3, 3)
+        if any(side):
+            problem.append([Fraction(n) for n in [*side, constant]])
+    return problem
 
 
 def every_lesson(size):
@@ -269,3 +321,12 @@ audit(["scale", "swap+scale+scale+fraction+free", "scale+contradiction"], 11, sh
 # These use up a good share of the problems that exist, so duplicates would be common.
 audit(["plain", "plain", "swap", "free", "contradiction"], 2, max_number=6, max_denominator=1, sheets=120)
 audit(["scale", "scale+fraction", "scale+contradiction"], 2, sheets=200)
+
+print("--work", flush=True)
+rng = random.Random(1)
+outcomes = Counter(
+    audit_work(textbook_problem(rng), rng.choice([6, 20, 1000, 2**63 - 1]), rng.choice([1, 4, 1000]), rng)
+    for _ in range(1500)
+)
+outcomes[audit_work([[Fraction(n) for n in row] for row in ([2, 4, 1], [4, 8, 2])], 20, 4, rng)] += 1  # x = 1/2 - 2y
+assert len(outcomes) == 8, f"the problems don't reach every obstacle and kind of answer: {outcomes}"

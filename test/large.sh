@@ -16,3 +16,11 @@ expect_keys 30 --size 15 swap+fraction+free
 
 # Small numbers give only some hundreds of these, so the search has to keep moving to larger ones.
 expect_keys 50000 --size 2 --max-number $most --max-denominator $most free
+
+expect_keys 20000 scale
+expect_keys 30 --size 15 swap+scale+fraction+free
+
+# The equations x_1 + ... + x_k = k, for each k, take the most eliminations that their size allows.
+awk 'BEGIN { for (k = 1; k <= 150; k++) { left = left (k > 1 ? " + " : "") "x_" k; print left " = " k } }' > problem
+timeout 60 "$PROGRAM" --work --max-number 150 < problem > out
+tail -n 1 out | grep -qx '  11,175 operations: 11,175 eliminations'

@@ -44,6 +44,11 @@ if [ -w /dev/full ]; then
   "$PROGRAM" plain > /dev/full 2> err || code=$?
   test "$code" = 3
   grep -qF 'the output is incomplete' err
+
+  code=0
+  printf 'x = 1\ny = 2\n' | "$PROGRAM" --work > /dev/full 2> err || code=$?
+  test "$code" = 3
+  grep -qF 'the output is incomplete' err
 fi
 
 # One scaling, alone or with another lesson, fills thirty sheets within ten seconds.
