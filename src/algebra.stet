@@ -30,3 +30,24 @@ proof fn cancelling_leaves_no_disguise(dividend: Int, divisor: Int, fraction: Fr
     prove dividend % size == 0
   }
 }
+
+// Any factor that makes the number a multiple of the divisor is at least the divisor over their
+// gcd. If the factor doesn't divide the divisor, the remainder is a smaller one that also works. If
+// it does, their quotient is a common divisor, and so no greater than the gcd.
+proof fn no_smaller_factor(number: Int, divisor: Int, factor: Int, quotient: Int) {
+  require Int.min_value() < number <= Int.max_value(), Int.min_value() < divisor <= Int.max_value()
+  require divisor != 0, factor >= 1, number * factor == divisor * quotient
+  decreases factor
+  claim factor * number.gcd(divisor) >= divisor.abs()
+
+  times = divisor.abs() / factor
+  remainder = divisor.abs() % factor
+  if remainder > 0 {
+    no_smaller_factor(number, divisor, remainder, number * divisor.sign() - times * quotient)
+  } else {
+    prove number == times * (quotient * divisor.sign())
+    prove number % times == 0 and divisor % times == 0
+    prove number.gcd(divisor) % times == 0
+    prove number.gcd(divisor) >= times
+  }
+}

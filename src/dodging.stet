@@ -56,6 +56,25 @@ fn is_in_lowest_terms(row: Equation) -> Bool {
   claim if result { has_no_common_factor(row) }
 
   var common = row.constant.numerator.abs()
-  for coefficient in row.coefficients { common = common.gcd(coefficient) }
+  for at, coefficient in row.coefficients {
+    invariant common >= 0 and every factor: Int {
+      if factor > 1
+          and divides(factor, row.constant.numerator)
+          and every n in row.coefficients[..at] { divides(factor, n) } {
+        divides(factor, common)
+      }
+    }
+
+    common = common.gcd(coefficient)
+  }
+
   row.constant.is_whole() and common == 1
+}
+
+// If every scaling passes the test, then none can be dodged where it stands in the working.
+pub proof fn scalings_are_forced(key: Key) {
+  spec scalings = key.steps.count(step => step is :scale(_))
+  claim if key.steps.count(step => step is :scale(scaling) and is_forced(scaling)) == scalings {
+    has_forced_scalings(key, scalings)
+  }
 }

@@ -149,7 +149,15 @@ pub fn least_factor(number: Int, divisor: Int) -> Int {
   require divisor != 0, divisor > Int.min_value(), number > Int.min_value()
   claim is_least_factor(result, number, divisor)
 
-  divisor.abs() / number.gcd(divisor)
+  factor = divisor.abs() / number.gcd(divisor)
+  prove number * factor == divisor * (number / number.gcd(divisor) * divisor.sign())
+  prove every smaller in 1..factor { not divides(divisor, number * smaller) } by {
+    if divides(divisor, number * smaller) {
+      no_smaller_factor(number, divisor, smaller, number * smaller / divisor)
+    }
+  }
+
+  factor
 }
 
 // Divides where the quotient has to be whole.

@@ -1,5 +1,5 @@
 // What the teacher asks of a problem, and whether a worked key delivers it.
-import ./dodging { is_forced }
+import ./dodging { has_forced_scalings, is_forced }
 import ./equations { has_unknown }
 import ./method { Key, Step, calls_for_swap, follows, has_absurd_row, is_called_for, rows_after }
 import ./solutions {
@@ -186,8 +186,10 @@ pub fn Exercise.tally(self) -> Tally {
 
 pub fn Exercise.is_met_by(self, key: Key) -> Bool {
   claim if result { has_forced_swaps(key, @lessons.swaps) }
+  claim if result { has_forced_scalings(key, @lessons.scalings) }
 
   proof swaps_are_forced(key)
+  proof dodging.scalings_are_forced(key)
   key.problem.size == @size and Lessons.of(key) == @lessons and Tally.of(key) == @tally()
 }
 

@@ -117,6 +117,13 @@ fn print_pages(sheets: [Sheet], options: Options) {
 }
 
 fn work_problem(options: Options) -> u8 {
+  // What's printed is a key to the problem that was read, within the teacher's limits.
+  claim before print_working(printed) {
+    printed.limits.max_number == options.max_number
+      and printed.limits.max_denominator == options.max_denominator
+      and any reading.read_problem(_) returned problem { printed.problem == problem }
+  }
+
   input = io.read_stdin() catch e { return report(2, "couldn't read the problem: {e}") }
   key = method.solve(reading.read_problem(input.utf8_lossy()), options.limits()) catch e {
     return match e {

@@ -1,6 +1,7 @@
 // Fills a set of sheets, by drafting problems and keeping those that pass every test.
 import random { Rng }
 import ./backward { Draft, allows_fraction }
+import ./dodging { has_forced_scalings }
 import ./duplicates {
   Fingerprint, are_duplicates, fingerprint, in_proportion, is_fingerprint_of, lowest_terms,
 }
@@ -34,7 +35,21 @@ pub spec fn fits(key: Key, exercise: Exercise, limits: Limits) -> Bool {
     and has_no_shortcut(key.problem, exercise)
     and states_no_value(key.problem)
     and has_forced_swaps(key, exercise.lessons.swaps)
+    and has_forced_scalings(key, exercise.lessons.scalings)
     and has_promised_solutions(key, exercise.lessons)
+    and is_repeatable(key)
+}
+
+// Working the problem again within the same limits, as --work would, gives this very key.
+pub spec fn is_repeatable(key: Key) -> Bool {
+  opaque
+  is_well_formed = every equation in key.problem {
+    equation.coefficients.size == key.problem.size and equation.constant.is_whole()
+  }
+
+  if not is_well_formed { return false }
+  again = method.solve(key.problem, key.limits) catch _ { return false }
+  again == key
 }
 
 pub spec fn are_equally_hard(a: Key, b: Key) -> Bool {
