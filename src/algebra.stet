@@ -47,7 +47,5 @@ proof fn no_smaller_factor(number: Int, divisor: Int, factor: Int, quotient: Int
   } else {
     prove number == times * (quotient * divisor.sign())
     prove number % times == 0 and divisor % times == 0
-    prove number.gcd(divisor) % times == 0
-    prove number.gcd(divisor) >= times
   }
 }
