@@ -181,6 +181,10 @@ pub fn Equation.times(self, multiplier: Int, limits: Limits) -> Equation {
     }
   }
 
+  claim if succeeds and multiplier != 0 {
+    every point: Point { holds(result, point) == holds(self, point) }
+  }
+
   cancelled = exact_quotient(multiplier, @constant.denominator, limits)
   var coefficients = List<Int>()
   for coefficient in @coefficients {
