@@ -2,26 +2,33 @@
 
 Prints different but equally hard sheets of simultaneous equations, with a worked key to each. It
 builds every problem backward from its answer, solves it as a student would, and discards it if the
-working gets ugly.
+working gets ugly. It can also work a problem of your own in the same way.
 
 ## Running it
 Build it with `stet build`, which writes tmp/main.
 
     tmp/main plain swap fraction free contradiction
     tmp/main --size 4 --max-number 12 --sheets 25 swap+fraction swap+free
+    tmp/main --size 2 --max-number 40 scale scale scale+fraction
     tmp/main --set 2 --print sheets swap fraction > sheets.txt
     tmp/main --set 2 --print keys swap fraction > keys.txt
 
 Each word is one problem on every sheet, and names its lessons. Join lessons with `+`, and repeat
-`swap` or `free` for more than one.
+`swap`, `scale` or `free` for more than one.
 
 | Lesson | What the student meets |
 |-|-|
 | `plain` | One answer in whole numbers, and no surprises |
 | `swap` | A zero where the next unknown should be, so two rows have to change places |
+| `scale` | Two equations that both need multiplying, as `2x + 3y = 12` and `3x + 2y = 13` do |
 | `fraction` | One fraction, which is in the answer, so there's no way round it |
 | `free` | An equation that turns into 0 = 0, which leaves a free variable |
-| `contradiction` | An equation that turns into something like 0 = 2. Only swaps can go with this |
+| `contradiction` | An equation that turns into something like 0 = 2. Only `swap` and `scale` can go with this |
+
+A student can't dodge a scaling. Just before it, neither of the two coefficients divides the other,
+and neither row has a factor common to all its numbers. At size 2, neither of y's coefficients
+divides the other either. With `scale`, back substitution divides every row that has an unknown. A
+problem has room for as many scalings as it has eliminations, less one for each `free`.
 
 | Option | Default | Meaning |
 |-|-|-|
@@ -31,6 +38,7 @@ Each word is one problem on every sheet, and names its lessons. Join lessons wit
 | `--max-denominator N` | 4 | No denominator is larger than this |
 | `--set N` | 1 | The same command always prints the same problems. Change this for another set, which may share some |
 | `--print WHAT` | both | `sheets`, `keys` or `both` |
+| `--work` | | Work one problem from standard input, and print no sheets |
 
 The output is plain text, with a form feed between pages. It exits with 2 if a request makes no
 sense, and with 1 if it can't find enough problems. Either way it says why, and prints no sheets.
@@ -68,6 +76,32 @@ This is the key from `tmp/main --sheets 1 --print keys swap+fraction`:
       Answer: x = -7/3, y = 5, z = 6
       8 operations: 1 swap, 2 eliminations, 2 divisions, 3 substitutions
 
+## Working your own problem
+`--work` reads one problem from standard input, and prints its working, answer and count as a key
+would. This is from `printf '2x + 3y = 12\n3x + 2y = 13\n' | tmp/main --work --max-number 36`:
+
+    Given                    R1:  2x +  3y =  12
+                             R2:  3x +  2y =  13
+    Scale         2R2        R2:  6x +  4y =  26
+    Eliminate x   R2 - 3R1   R2:       -5y = -10
+    Divide        R2 / -5    R2:         y =   2
+    Substitute y  R1 - 3R2   R1:  2x       =   6
+    Divide        R1 / 2     R1:   x       =   3
+
+    Answer: x = 3, y = 2
+    5 operations: 1 scaling, 1 elimination, 2 divisions, 1 substitution
+
+- Each line is an equation, and blank lines are skipped. Their number, at least 2, is the size.
+- Write them as on a sheet of that size: whole numbers, at least one unknown on the left, and one
+  number on the right. The unknowns are x, y, z and w, as many as the size, or x_1, x_2 and so on
+  above size 4. Spaces are optional, and terms may come in any order, each unknown once at most.
+  Anything else exits with 2, and names each line at fault, counting blank ones.
+- The two limits apply. The example needs 36 for 3R1, which is `6x + 9y = 36` and isn't printed. The
+  other options have no effect, and a lesson exits with 2.
+- The rules on lessons and shortcuts don't apply, and any unknown may be free.
+- A fraction may appear only as the constant that a division leaves. If the working needs another,
+  or passes a limit, it prints nothing, says which, and exits with 1.
+
 ## The taught method
 1. Take the unknowns from left to right, starting at the top row. If that row lacks the unknown,
    **swap** it with the first row below that has it. If none has it, the unknown is free.
@@ -90,13 +124,18 @@ fractions, of any size.
 were made for that sheet, by the recipe in NOTES.md. Working it out can't overflow, whatever the
 numbers.
 
-**Proved of every key:**
+**Proved of every key, and of every working that `--work` prints:**
 - Each step is the one that the method above calls for, and its arithmetic follows from the rows
-  before it.
+  before it. A row is scaled only when the multiplier wouldn't be whole, and by the least factor.
 - The working ends at a contradiction, or with each row solved for its own unknown in terms of the
   free ones, or reduced to 0 = 0. The "Answer" line lists values only from rows in that form.
 - The last rows have exactly the same solutions as the problem.
 - The count of each kind of operation is the true count.
+
+**Proved of `--work`:** It prints a working only for the problem that it read, and only once every
+number has been checked against your limits. Given the equations of any problem on a sheet, and the
+same limits, the method succeeds, with the very steps and last rows that the key has. Reading those
+equations from text is only tested.
 
 **Checked on every problem,** which is discarded if it fails. It's proved that these checks are
 enough to make all this true of any set that's printed:
@@ -107,6 +146,8 @@ enough to make all this true of any set that's printed:
   it's a `contradiction`.
 - A working has just the swaps that were asked for. Each is forced, by a row that lacks the next
   unknown but still has others.
+- A working has just the scalings that were asked for, and a student can't dodge any of them, as
+  defined above.
 - A problem takes as many operations of each kind as the same problem on every other sheet.
 - No problem is another with its equations reordered, scaled or both.
 - No equation has a single unknown, and no two left sides are in proportion, apart from the cases
@@ -119,19 +160,22 @@ enough to make all this true of any set that's printed:
 **Only tested:**
 - That the search finds problems. A command that always gave up would satisfy the proofs, and so
   would one that took different problems for duplicates, or a kind working for an ugly one.
-- That the command line is read, and the pages are written, faithfully.
+- That the command line and a typed problem are read, and the pages are written, faithfully.
+- That `--work` refuses a problem only for a fraction or a limit that its working really meets, and
+  names that one.
 - That sheets and keys that are printed by separate runs have the same problems, and so the same
   codes.
 - That the command accepts each change that it advises when it gives up.
 - That a request prints the same problems and workings as in earlier versions, unless one of its
   problems has a swap at every turn (one fewer than the size).
 - That fractions are in lowest terms, and that a working has no second one.
-- The other rules in NOTES.md, such as how many operations each lesson takes, where swaps fall and
-  which unknowns are free.
+- The other rules in NOTES.md, such as how many operations each lesson takes, how many scalings
+  there's room for, where swaps fall and which unknowns are free.
 
 test/audit.py reads the printed pages, works every problem again with its own solver, and tests
-them against the rules for keys and sets above.
+them against the rules for keys and sets above. It also copies problems from sheets into `--work`,
+and marks what `--work` does with random ones.
 
 The claims are on `Key` in src/method.stet, `make_sheets` in src/search.stet, `sheet_code` in
-src/code.stet, the two pages in src/pages.stet, and `request_for` and `main` in src/main.stet.
-`stet prove --list-claims` prints them with their definitions.
+src/code.stet, the two pages in src/pages.stet, and `request_for`, `work_problem` and `main` in
+src/main.stet. `stet prove --list-claims` prints them with their definitions.
