@@ -1,9 +1,11 @@
 # Notes
 
 ## Open questions
-- **Above size 2, should a scaling also be proof against taking the unknowns in another order?** It
-  isn't today. The rule on y's coefficients is for size 2 alone, so on a larger sheet a student who
-  leaves the taught method may find a later unknown that needs no scaling.
+- **Should a check's numbers be let off the limits?** They aren't today, because of rules 1 and 10.
+  A check has products that the working doesn't, and 18 of the 30 default `plain` problems have one
+  over 20. So `--check` usually gives other problems than the same request without it, and can't add
+  checks to sheets that are already handed out. `--work --check` may need a higher `--max-number`
+  than `--work`, even for a problem from a sheet, if that was made without `--check`.
 
 ## Rules that must always hold
 1. No number in a worked key is over my limit on size or on denominators.
@@ -21,6 +23,9 @@
 10. Whatever `--work` prints is right, and within my limits.
 11. Any problem copied from a sheet into `--work`, with the same limits, gets the working, answer
     and count that its key has.
+12. Every check puts the key's own answer into the equations that the student was given, and its
+    arithmetic is right.
+13. With `--check`, every problem that has an answer gets a check of every equation.
 
 ## Other rules
 - A fraction is unavoidable when it's in the answer. So a contradiction, which has no answer, can't
@@ -31,6 +36,11 @@
   the products that a student works out before subtracting, all in lowest terms. A fraction's size
   is that of its numerator. Labels, counts and codes, such as "Sheet 30" and "8 operations", aren't
   covered.
+- With `--check`, the limits also cover a check's values and products, but not the running totals
+  on the way to them, which aren't printed. A problem whose check passes a limit is discarded, or
+  refused by `--work`. If none is discarded, a set has the same problems as without `--check`.
+- A sheet's instruction asks for a check even if all its problems are contradictions.
+- A check doesn't pad its labels, so `R9:` and `R10:` start in the same column.
 - The number of operations depends only on the size and the lessons, so it's the same in every set.
   Every elimination and substitution is needed, but for the one that each swap saves. Back
   substitution divides every row but one, or its only row if that holds the fraction. With `scale`,
@@ -42,6 +52,7 @@
 - Each `swap`, `free` and `contradiction` needs a row, and the size has to be at least one more.
 - A problem has room for as many scalings as it has eliminations, less one for each `free`. A
   refusal gives the least size that has room for all of the problem's lessons.
+- Above size 2, a student who takes the unknowns in another order may avoid a scaling.
 - On a sheet, the free variables are the last unknowns, and their coefficients in the answer are
   whole. No constant or free variable's coefficient in an answer is 0.
 - A sheet may show how an unknown depends on the free ones, as `x + 2y = 3` does.
