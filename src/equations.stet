@@ -169,6 +169,13 @@ pub fn exact_quotient(dividend: Int, divisor: Int, limits: Limits) -> Int {
   limits.admit(i128(dividend) / divisor)
 }
 
+// Cancels before multiplying, so a fraction in lowest terms stays in them.
+pub fn Fraction.times(self, multiplier: Int, limits: Limits) -> Fraction {
+  common = limits.admit(multiplier).gcd(@denominator)
+  numerator = limits.admit(i128(@numerator) * (multiplier / common))
+  Fraction { numerator, denominator: @denominator / common }
+}
+
 // Multiplies both sides. The multiplier has to cancel any denominator.
 pub fn Equation.times(self, multiplier: Int, limits: Limits) -> Equation {
   claim if succeeds {

@@ -1,5 +1,6 @@
 // The taught method: Gaussian elimination with back substitution, dividing last. It leaves no
 // choices, so a problem has exactly one worked key.
+import ./checks { Check }
 import ./equations {
   Equation, Limits, Point, divides, exact_quotient, has_unknown, holds, indent, is_absurd,
   is_difference, is_genuine, is_kind, is_least_factor, is_product, is_small, least_factor,
@@ -56,6 +57,7 @@ pub type Key {
   pub readonly problem: List<Equation>,
   pub readonly steps: List<Step>,
   pub readonly rows: List<Equation>,  // The equations as the steps have left them.
+  pub readonly check: Check? = none,
 }
   // No number in a key is over the teacher's limits.
   claim every equation in @problem { is_kind(equation, @limits) }
@@ -76,6 +78,12 @@ pub fn Key.has_contradiction(self) -> Bool {
   claim result == has_absurd_row(@rows)
 
   @rows.any(row => row.is_contradiction())
+}
+
+// A contradiction has no answer, so it gets no check. Fails with an Ugliness if the check is ugly.
+pub fn Key.add_check(edit self) {
+  if @has_contradiction() { return }
+  @check = checks.check_answer(@problem, @rows, @limits)
 }
 
 // A key that's still being written. Each step keeps all that a Key claims, apart from being
