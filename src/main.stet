@@ -27,6 +27,8 @@ data Options {
   // work one problem from standard input instead, with an equation such as 2x + 3y = 12 on each
   // line
   work: Bool,
+  // put each answer back into the given equations; the limits cover this check too
+  check: Bool,
 }
   where work or problems.size > 0, "too few arguments for PROBLEM...: expected at least 1",
     not work or problems.size == 0,
@@ -125,11 +127,15 @@ fn work_problem(options: Options) -> u8 {
   }
 
   input = io.read_stdin() catch e { return report(2, "couldn't read the problem: {e}") }
-  key = method.solve(reading.read_problem(input.utf8_lossy()), options.limits()) catch e {
+  var key = method.solve(reading.read_problem(input.utf8_lossy()), options.limits()) catch e {
     return match e {
       Unreadable(reason) => report_unreadable(reason)
-      Ugliness(ugliness) => report(1, obstacle(ugliness, options))
+      Ugliness(ugliness) => report(1, obstacle(ugliness, "working", options))
     }
+  }
+
+  if options.check {
+    key.add_check() catch ugliness { return report(1, obstacle(ugliness, "check", options)) }
   }
 
   print_working(key) catch e { return report(3, "the output is incomplete: {e}") }
@@ -144,14 +150,14 @@ fn report_unreadable(reason: Unreadable) -> u8 {
   2
 }
 
-fn obstacle(ugliness: Ugliness, options: Options) -> Text {
+fn obstacle(ugliness: Ugliness, stage: Str, options: Options) -> Text {
   match ugliness {
-    :stray_fraction => "the working needs a fraction that isn't the constant left by a division"
+    :stray_fraction => "the {stage} needs a fraction that isn't the constant left by a division"
     :large_denominator =>
-      "the working has a denominator over {options.max_denominator}; raise --max-denominator"
+      "the {stage} has a denominator over {options.max_denominator}; raise --max-denominator"
     :over_limit if options.max_number == Int.max_value() =>
-      "the working has a number beyond the largest --max-number"
-    :over_limit => "the working has a number beyond {options.max_number}; raise --max-number"
+      "the {stage} has a number beyond the largest --max-number"
+    :over_limit => "the {stage} has a number beyond {options.max_number}; raise --max-number"
   }
 }
 

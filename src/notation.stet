@@ -56,6 +56,41 @@ pub fn solution(rows: [Equation]) -> Text {
   parts.join(", ")
 }
 
+// Gives each unknown's value, as in "x = 2, y = -7/3".
+pub fn assignments(values: [Fraction]) -> Text {
+  parts = List.filled_by(
+    values.size,
+    unknown => "{unknown_name(unknown, values.size)} = {fraction_text(values[unknown])}",
+  )
+
+  parts.join(", ")
+}
+
+// Writes one line of a check, such as "2(2) + (3) = 4 + 3 = 7".
+pub fn with_values(equation: Equation, values: [Fraction], products: [Fraction]) -> Text {
+  var left_side = "", sum = ""
+  for unknown, coefficient in equation.coefficients {
+    if coefficient == 0 { continue }
+    value = "({fraction_text(values[unknown])})"
+    product = products[unknown]
+    if left_side.is_empty() {
+      left_side = first_term(coefficient, value)
+      sum = fraction_text(product)
+    } else {
+      magnitude = Fraction { ..product, numerator: product.numerator.abs() }
+      left_side.add(" {signed_term(coefficient, value)}")
+      sum.add(" {sign_of(product.numerator)} {fraction_text(magnitude)}")
+    }
+  }
+
+  total = fraction_text(equation.constant)
+  if equation.unknown_count() == 1 {
+    "{left_side} = {total}"
+  } else {
+    "{left_side} = {sum} = {total}"
+  }
+}
+
 // Writes a term that follows another, such as "+ 2y" or "- z".
 pub fn signed_term(coefficient: Int, name: Str) -> Text {
   "{sign_of(coefficient)} {unsigned_term(coefficient, name)}"

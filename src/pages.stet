@@ -3,7 +3,7 @@ import ./code { code_of, given_numbers, sheet_code }
 import ./equations { Equation }
 import ./lessons { Lessons, Tally }
 import ./method { Key, Subtraction }
-import ./notation { aligned, signed_term, solution, unknown_name }
+import ./notation { aligned, assignments, signed_term, solution, unknown_name, with_values }
 import ./search { Sheet }
 
 // Every sheet has the same instruction, so that it gives no lesson away.
@@ -39,9 +39,19 @@ pub fn key_page(sheet: Sheet, number: Int, seed: Int) -> Text {
   page
 }
 
-// One problem's working, answer and count.
+// One problem's working, answer and count, and then any check.
 pub fn worked_problem(key: Key) -> Text {
-  "{working(key)}\n  Answer: {answer(key)}\n  {operations(Tally.of(key))}\n"
+  "{working(key)}\n  Answer: {answer(key)}\n  {operations(Tally.of(key))}\n{check_section(key)}"
+}
+
+fn check_section(key: Key) -> Text {
+  check = key.check else return ""
+  var text = "\n  Check with {assignments(check.values)}\n"
+  for row, equation in key.problem {
+    text.add("    {row_name(row)}:  {with_values(equation, check.values, check.products[row])}\n")
+  }
+
+  text
 }
 
 // This is on both pages, so that a sheet isn't marked against the key to other problems.
