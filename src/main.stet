@@ -52,6 +52,7 @@ fn request_for(options: Options) -> Request {
       and result.limits.max_denominator == options.max_denominator
       and result.sheets == options.sheets
       and result.seed == options.set
+      and result.wants_checks == options.check
       and result.exercises.size == options.problems.size
       and every i, exercise in result.exercises {
         exercise.size == options.size and exercise.lessons == options.problems[i]
@@ -63,7 +64,13 @@ fn request_for(options: Options) -> Request {
     exercises.push(Exercise(options.size, wanted) catch e { fail Refusal { wanted, reason: e } })
   }
 
-  Request { exercises, sheets: options.sheets, limits: options.limits(), seed: options.set }
+  Request {
+    exercises,
+    sheets: options.sheets,
+    limits: options.limits(),
+    seed: options.set,
+    wants_checks: options.check,
+  }
 }
 
 data Refusal { wanted: Lessons, reason: Impossible }
@@ -104,7 +111,7 @@ fn print_pages(sheets: [Sheet], options: Options) {
     if options.print != :keys {
       for at, sheet in sheets {
         if at > 0 { add(page_break) }
-        add(pages.sheet_page(sheet, at + 1, options.set))
+        add(pages.sheet_page(sheet, at + 1, options.set, options.check))
       }
     }
 

@@ -52,6 +52,41 @@ test "sheets and keys that are printed by separate runs belong together" with sc
   })
 }
 
+test "with --check too, sheets and keys from separate runs belong together" with scenarios {
+  with_tool(() => {
+    sheets = run_command("--sheets 5 --check --print sheets plain").stdout
+    keys = run_command("--sheets 5 --check --print keys plain").stdout
+    expect run_command("--sheets 5 --check plain")
+      == CommandResult { stdout: sheets + page_break + keys }
+  })
+}
+
+test "--check adds a line to each sheet, and a check to each answer on its key" with scenarios {
+  with_tool(() => {
+    request = "--size 2 --sheets 1 plain contradiction"
+    instruction = "Check any answer in each of the given equations.\n"
+    check = """
+        Check with x = 8, y = 4
+          R1:  (8) + 2(4) = 8 + 8 = 16
+          R2:  -(8) + (4) = -8 + 4 = -4
+      """
+    pages = run_command(request).stdout
+      .replace("show why.\n", "show why.\n{instruction}")
+      .replace("1 substitution\n", "1 substitution\n\n{check}\n")
+    expect run_command("--check {request}") == CommandResult { stdout: pages }
+  })
+}
+
+test "--check doesn't give away that a sheet has no answers" with scenarios {
+  with_tool(() => {
+    expect run_command("--check --sheets 1 contradiction").stdout.contains("Check any answer")
+  })
+}
+
+test "--help covers --check" with scenarios {
+  with_tool(() => { expect run_command("--help").stdout.contains("\n  --check ") })
+}
+
 test "an impossible request is refused with the reason" with scenarios {
   with_tool(() => {
     expect run_command("--size 2 plain free+swap")

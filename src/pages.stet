@@ -12,13 +12,16 @@ const instruction = """
   solutions, describe them all. If it has none, show why.
   """
 
+const check_instruction = "Check any answer in each of the given equations."
+
 spec fn written_code(sheet: Sheet) -> Text { code_of(given_numbers(sheet.keys)).zero_pad(6) }
 
-pub fn sheet_page(sheet: Sheet, number: Int, seed: Int) -> Text {
+pub fn sheet_page(sheet: Sheet, number: Int, seed: Int, asks_for_checks: Bool = false) -> Text {
   claim result.starts_with("Sheet {number} of set {seed}, code {written_code(sheet)} ")
 
   var page = "Sheet {label(sheet, number, seed)} ".pad_end(40)
   page.add("Name: {"_".repeat(26)}\n\n{instruction}\n")
+  if asks_for_checks { page.add("{check_instruction}\n") }
   for at, key in sheet.keys {
     page.add("\nProblem {at + 1}\n\n")
     for line in aligned(key.problem) { page.add("    {line}\n") }

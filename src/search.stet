@@ -18,6 +18,7 @@ pub data Request {
   sheets: Positive,
   limits: Limits,
   seed: Int,
+  wants_checks: Bool = false,
   effort: Size = 50_000_000,  // roughly how much arithmetic to spend on one problem
 }
 
@@ -200,7 +201,11 @@ fn find(exercise: Exercise, request: Request, seen: Set<Fingerprint>, edit rng: 
     draft = Draft { exercise, limits, reach: reach_after(tried, seen.size, limits, edit rng) }
     problem = draft.problem(draft.answer(edit rng), edit rng) catch _ { continue }
     if is_giveaway(problem, exercise) or seen.has(fingerprint(problem)) { continue }
-    key = method.solve(problem, limits) catch _ { continue }
+    var key = method.solve(problem, limits) catch _ { continue }
+    if request.wants_checks {
+      key.add_check() catch _ { continue }
+    }
+
     if exercise.is_met_by(key) { return key }
   }
 

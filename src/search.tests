@@ -38,6 +38,28 @@ test "a seed repeats its set, and more sheets leave the first ones alone" (seed:
   expect more[..4] == few
 }
 
+test "a problem is passed over only if its check is wanted, and passes a limit" {
+  wanted = request(3, each("plain", "fraction", "free"), 30)
+  var unchecked = make_sheets(wanted).map(sheet => sheet.keys[0])
+  var kind = List<Key>()
+  for edit key in unchecked {
+    expect key.check is none
+    key.add_check() catch :over_limit { continue }
+    kind.push(key)
+  }
+
+  expect 0 < kind.size < 30
+  checked = make_sheets(Request { ..wanted, sheets: kind.size, wants_checks: true })
+  expect checked.map(sheet => sheet.keys[0]) == kind
+}
+
+test "under wide limits, asking for checks changes no problem" (seed: Int) {
+  limits = Limits { max_number: 1_000_000, max_denominator: 4 }
+  wanted = Request { ..request(3, "swap+fraction free contradiction scale", 2), limits, seed }
+  expect problems_of(make_sheets(Request { ..wanted, wants_checks: true }))
+    == problems_of(make_sheets(wanted))
+}
+
 test "another seed gives another set" {
   first = request(3, "plain", 1)
   expect problems_of(make_sheets(first)) != problems_of(make_sheets(Request { ..first, seed: 2 }))
