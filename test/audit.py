@@ -116,6 +116,36 @@ def check_answer(answer, problem, rows):
     return Counter(free=answer.count("free"), fraction=answer.count("/"))
 
 
+def put_back(problem, rows):
+    """Returns the text that --check should add to a working, and every number in it."""
+    if any(row[-1] and not any(row[:-1]) for row in rows):
+        return "", []
+
+    values = [Fraction(1)] * len(problem)
+    for row in filter(any, reversed(rows)):
+        first = next(at for at, n in enumerate(row) if n)
+        values[first] = row[-1] - sum(n * value for n, value in zip(row[first + 1:-1], values[first + 1:]))
+
+    def added(terms):
+        return " + ".join(map(str, terms)).replace("+ -", "- ")
+
+    text = "\n  Check with " + ", ".join(f"{name} = {value}" for name, value in zip(names_for(len(problem)), values)) + "\n"
+    numbers = list(values)
+    for at, equation in enumerate(problem, 1):
+        terms = [(n, value) for n, value in zip(equation, values) if n]
+        left = added({1: "", -1: "-"}.get(n, str(n)) + f"({value})" for n, value in terms)
+        products = [n * value for n, value in terms]
+        assert sum(products) == equation[-1], "the check doesn't come out"
+        text += f"    R{at}:  {left} = " + (f"{added(products)} = " if len(terms) > 1 else "") + f"{sum(products)}\n"
+        numbers += products
+    return text, numbers
+
+
+def without_check(text, check):
+    assert text.endswith(check), f"the check should be{check}"
+    return text.removesuffix(check)
+
+
 def in_proportion(a, b):
     return all(p * s == q * r for p, q in zip(a, b) for r, s in zip(a, b))
 
@@ -173,16 +203,18 @@ def check_working(text, problem, lines, rows):
     return tally, check_answer(answer.removeprefix("  Answer: "), problem, rows)
 
 
-def check_key(key, problem, lessons, max_number, max_denominator):
+def check_key(key, problem, lessons, max_number, max_denominator, with_checks):
     """Checks one problem's key, and returns its operations by kind."""
     heading, text = key.split("\n\n", 1)
     lines, rows, numbers = work(problem)
-    tally, shown = check_working(text, problem, lines, rows)
-    assert all(abs(n.numerator) <= max_number and n.denominator <= max_denominator for n in numbers)
+    check, check_numbers = put_back(problem, rows) if with_checks else ("", [])
+    tally, shown = check_working(without_check(text, check), problem, lines, rows)
+    assert all(abs(n.numerator) <= max_number and n.denominator <= max_denominator for n in numbers + check_numbers)
 
     wanted = Counter(word for word in lessons.split("+") if word != "plain")
     assert shown + Counter(swap=tally["swap"], scale=tally["scaling"]) == wanted
     assert sum(n.denominator > 1 for n in numbers) == wanted["fraction"], "a stray fraction"
+    assert sum(n.denominator > 1 for n in check_numbers) <= wanted["fraction"], "a product is a fraction"
     assert sorted(heading.strip(" ()").split("+")) == sorted(lessons.split("+"))
     check_shape(lines, rows, tally, wanted)
     return tally
@@ -200,8 +232,8 @@ def code_of(numbers):
     return str(total % 999983).zfill(6)
 
 
-def audit(problems, size, max_number=20, max_denominator=4, sheets=30):
-    limits = f"--max-number {max_number} --max-denominator {max_denominator}"
+def audit(problems, size, max_number=20, max_denominator=4, sheets=30, with_checks=False):
+    limits = f"--max-number {max_number} --max-denominator {max_denominator}" + " --check" * with_checks
     options = f"--size {size} {limits} --sheets {sheets}"
     print(options, *problems, flush=True)
     output = subprocess.check_output([os.environ["PROGRAM"], *options.split(), *problems], text=True)
@@ -216,27 +248,28 @@ def audit(problems, size, max_number=20, max_denominator=4, sheets=30):
             assert len(problem) == size
             numbers += [n for row in problem for n in row]
             check_shortcuts(problem, lessons)
-            tallies.append(check_key(worked, problem, lessons, max_number, max_denominator))
+            tallies.append(check_key(worked, problem, lessons, max_number, max_denominator, with_checks))
             if number <= 5:
                 check_copy(question, worked, limits)
             seen.add(tuple(sorted(tuple(n / next(filter(None, row)) for n in row) for row in problem)))
         total = sum(sum(tally.values()) for tally in tallies)
         label = f"{number} of set 1, code {code_of(numbers)}"
         assert sheet[0].startswith(f"Sheet {label}".ljust(40) + "Name: ")
+        assert sheet[0].endswith("show why.\n" + "Check any answer in each of the given equations.\n" * with_checks)
         assert key[0].startswith(f"Key to sheet {label}: {total} operation")
         all_tallies.append(tallies)
     assert len(seen) == sheets * len(problems), "there are duplicates"
     assert all(tallies == all_tallies[0] for tallies in all_tallies), "the sheets aren't equally hard"
 
 
-def audit_work(problem, max_number, max_denominator, rng):
+def audit_work(problem, max_number, max_denominator, rng, with_checks=False):
     """Types a problem into --work, checks what's printed or why nothing is, and says which it was."""
     typed = ""
     for row in problem:
         terms = [f"{int(n):+}{name}" for n, name in zip(row, names_for(len(problem))) if n]
         rng.shuffle(terms)
         typed += rng.choice(["", " "]).join([*terms, "=", str(row[-1])]).removeprefix("+") + "\n"
-    limits = f"--max-number {max_number} --max-denominator {max_denominator}"
+    limits = f"--max-number {max_number} --max-denominator {max_denominator}" + " --check" * with_checks
     outcome = subprocess.run([os.environ["PROGRAM"], "--work", *limits.split()], input=typed, capture_output=True, text=True)
     context = f"{limits}\n{typed}{outcome.stdout}{outcome.stderr}"
 
@@ -252,9 +285,16 @@ def audit_work(problem, max_number, max_denominator, rng):
         assert outcome.returncode == 1 and not outcome.stdout and len(named) == 1 and obstacles[named[0]], context
         return named[0]
 
+    check, check_numbers = put_back(problem, rows) if with_checks else ("", [])
+    assert all(n.denominator <= max_denominator for n in check_numbers), context
+    if any(abs(n.numerator) > max_number for n in check_numbers):
+        assert outcome.returncode == 1 and not outcome.stdout, context
+        assert f"the check has a number beyond {max_number};" in outcome.stderr, context
+        return "--max-number in the check"
+
     assert outcome.returncode == 0 and not outcome.stderr, context
     assert not re.search(r"Answer: .*= 0 [+-]", outcome.stdout), context
-    _, shown = check_working(outcome.stdout, problem, lines, rows)
+    _, shown = check_working(without_check(outcome.stdout, check), problem, lines, rows)
     return "+".join(f"answer with {lesson}" for lesson in +shown) or "plain answer"
 
 
@@ -322,6 +362,11 @@ audit(["scale", "swap+scale+scale+fraction+free", "scale+contradiction"], 11, sh
 audit(["plain", "plain", "swap", "free", "contradiction"], 2, max_number=6, max_denominator=1, sheets=120)
 audit(["scale", "scale+fraction", "scale+contradiction"], 2, sheets=200)
 
+for size in (2, 3, 4):
+    audit([*every_lesson(size), *with_scalings(size, 1)], size, sheets=10, with_checks=True)
+    audit(list(every_lesson(size)), size, max_number=5, max_denominator=2, sheets=3, with_checks=True)
+audit(["plain", "swap+scale+fraction+free", "contradiction"], 11, sheets=3, with_checks=True)
+
 print("--work", flush=True)
 rng = random.Random(1)
 outcomes = Counter(
@@ -330,3 +375,12 @@ outcomes = Counter(
 )
 outcomes[audit_work([[Fraction(n) for n in row] for row in ([2, 4, 1], [4, 8, 2])], 20, 4, rng)] += 1  # x = 1/2 - 2y
 assert len(outcomes) == 8, f"the problems don't reach every obstacle and kind of answer: {outcomes}"
+
+print("--work --check", flush=True)
+outcomes = Counter(
+    audit_work(textbook_problem(rng), rng.choice([2, 4, 6, 20, 2**63 - 1]), rng.choice([4, 1000]), rng, with_checks=True)
+    for _ in range(1500)
+)
+assert outcomes.keys() >= {"--max-number in the check", "plain answer"} | {
+    f"answer with {lesson}" for lesson in ("free", "fraction", "contradiction")
+}, f"the problems don't reach an ugly check and every kind of answer: {outcomes}"

@@ -51,12 +51,15 @@ if [ -w /dev/full ]; then
   grep -qF 'the output is incomplete' err
 fi
 
-# One scaling, alone or with another lesson, fills thirty sheets within ten seconds.
+# One scaling, alone or with another lesson, fills thirty sheets within ten seconds, with
+# checks or without.
 for size in 2 3 4; do
   others='+fraction +contradiction'
   test $size = 2 || others="$others +swap +free +scale"
   for other in '' $others; do
-    timeout 10 "$PROGRAM" --size $size "scale$other" > out
-    test "$(grep -c '^Sheet' out)" = 30
+    for check in '' --check; do
+      timeout 10 "$PROGRAM" --size $size $check "scale$other" > out
+      test "$(grep -c '^Sheet' out)" = 30
+    done
   done
 done
