@@ -169,8 +169,18 @@ pub fn exact_quotient(dividend: Int, divisor: Int, limits: Limits) -> Int {
   limits.admit(i128(dividend) / divisor)
 }
 
+pub spec fn is_multiple(product: Fraction, fraction: Fraction, multiplier: Int) -> Bool {
+  opaque
+  product.numerator * fraction.denominator == fraction.numerator * multiplier * product.denominator
+}
+
 // Cancels before multiplying, so a fraction in lowest terms stays in them.
 pub fn Fraction.times(self, multiplier: Int, limits: Limits) -> Fraction {
+  claim if succeeds { is_multiple(result, self, multiplier) }
+  claim if succeeds {
+    is_small(result.numerator, limits) and result.denominator <= @denominator
+  }
+
   common = limits.admit(multiplier).gcd(@denominator)
   numerator = limits.admit(i128(@numerator) * (multiplier / common))
   Fraction { numerator, denominator: @denominator / common }

@@ -8,7 +8,7 @@ import io
 import system
 import ./equations { Limits, Positive, Ugliness }
 import ./lessons { Exercise, Impossible, Lessons, SystemSize }
-import ./method { Key }
+import ./method { Key, is_checked_as_wanted }
 import ./pages
 import ./reading { Unreadable }
 import ./search { Request, Sheet, Shortfall }
@@ -126,10 +126,12 @@ fn print_pages(sheets: [Sheet], options: Options) {
 }
 
 fn work_problem(options: Options) -> u8 {
-  // What's printed is a key to the problem that was read, within the teacher's limits.
+  // What's printed is a key to the problem that was read, within the teacher's limits, and with a
+  // check if she asked for one.
   claim before print_working(printed) {
     printed.limits.max_number == options.max_number
       and printed.limits.max_denominator == options.max_denominator
+      and is_checked_as_wanted(printed, options.check)
       and any reading.read_problem(_) returned problem { printed.problem == problem }
   }
 

@@ -1,10 +1,11 @@
 // The taught method: Gaussian elimination with back substitution, dividing last. It leaves no
 // choices, so a problem has exactly one worked key.
-import ./checks { Check }
+import ./checks { Check, is_kind_check, is_right_check }
 import ./equations {
   Equation, Limits, Point, divides, exact_quotient, has_unknown, holds, indent, is_absurd,
   is_difference, is_genuine, is_kind, is_least_factor, is_product, is_small, least_factor,
 }
+import ./solutions { has_no_solution }
 
 part steps
 
@@ -73,6 +74,14 @@ pub type Key {
   claim is_square(@rows) and @rows.size == @problem.size
   claim has_absurd_row(@rows) or is_solved(@rows)
   claim every equation in @rows { is_genuine(equation.constant) }
+  // A check puts that answer into each given equation, with true arithmetic, within the limits.
+  claim if @check is some(check) { is_right_check(check, @problem, @rows) }
+  claim if @check is some(check) { is_kind_check(check, @limits) }
+
+// If checks are wanted, a key has one whenever its problem has a solution. Otherwise it has none.
+pub spec fn is_checked_as_wanted(key: Key, wants_checks: Bool) -> Bool {
+  (key.check is not none) == (wants_checks and not has_no_solution(key.problem))
+}
 
 pub fn Key.has_contradiction(self) -> Bool {
   claim result == has_absurd_row(@rows)
@@ -82,6 +91,19 @@ pub fn Key.has_contradiction(self) -> Bool {
 
 // A contradiction has no answer, so it gets no check. Fails with an Ugliness if the check is ugly.
 pub fn Key.add_check(edit self) {
+  proved require @check is none
+  claim if succeeds { is_checked_as_wanted(self, true) }
+  claim @limits == old @limits
+    and @problem == old @problem
+    and @steps == old @steps
+    and @rows == old @rows
+
+  proof if has_absurd_row(@rows) {
+    solutions.contradiction_has_no_solution(self)
+  } else {
+    solutions.solved_rows_give_the_solutions(self)
+  }
+
   if @has_contradiction() { return }
   @check = checks.check_answer(@problem, @rows, @limits)
 }
@@ -106,7 +128,9 @@ pub fn solve(problem: [Equation], limits: Limits) -> Key {
     equation.coefficients.size == problem.size and equation.constant.is_whole()
   }
 
-  claim if succeeds { result.problem == problem and result.limits == limits }
+  claim if succeeds {
+    result.problem == problem and result.limits == limits and result.check is none
+  }
 
   for equation in problem { equation.check(limits) }
   var working = Working { limits, problem, steps: [], rows: problem }

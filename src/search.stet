@@ -7,7 +7,7 @@ import ./duplicates {
 }
 import ./equations { Equation, Limits, Positive }
 import ./lessons { Exercise, Tally, has_forced_swaps, has_promised_solutions, is_true_count }
-import ./method { Key }
+import ./method { Key, is_checked_as_wanted }
 
 // Drafts start with multipliers up to this size, which gives varied problems that are easy to work.
 const usual_reach = 4
@@ -41,7 +41,7 @@ pub spec fn fits(key: Key, exercise: Exercise, limits: Limits) -> Bool {
     and is_repeatable(key)
 }
 
-// Working the problem again within the same limits, as --work would, gives this very key.
+// Working the problem again within the same limits, as --work would, gives this very working.
 pub spec fn is_repeatable(key: Key) -> Bool {
   opaque
   is_well_formed = every equation in key.problem {
@@ -50,7 +50,7 @@ pub spec fn is_repeatable(key: Key) -> Bool {
 
   if not is_well_formed { return false }
   again = method.solve(key.problem, key.limits) catch _ { return false }
-  again == key
+  again.steps == key.steps and again.rows == key.rows
 }
 
 pub spec fn are_equally_hard(a: Key, b: Key) -> Bool {
@@ -144,6 +144,13 @@ pub fn make_sheets(request: Request) -> List<Sheet> {
     }
   }
 
+  // If checks are wanted, every problem that has an answer gets one.
+  claim if succeeds {
+    every sheet in result {
+      every key in sheet.keys { is_checked_as_wanted(key, request.wants_checks) }
+    }
+  }
+
   // No student has more steps of any kind to work than another, on any problem.
   claim if succeeds {
     every a in result {
@@ -195,6 +202,7 @@ pub fn make_sheets(request: Request) -> List<Sheet> {
 
 fn find(exercise: Exercise, request: Request, seen: Set<Fingerprint>, edit rng: Rng) -> Key? {
   claim if result is some(key) { fits(key, exercise, request.limits) and is_new(key, seen) }
+  claim if result is some(key) { is_checked_as_wanted(key, request.wants_checks) }
 
   limits = request.limits
   for tried in 0..allowed_tries(exercise, request.effort) {

@@ -53,14 +53,14 @@ pub spec fn agree_at(unknown: Int, a: Point, b: Point) -> Bool {
   numerator(a, unknown) * b.denominator == numerator(b, unknown) * a.denominator
 }
 
-spec fn numerator(point: Point, unknown: Int) -> Int { point.numerators.get(unknown) else 0 }
+pub spec fn numerator(point: Point, unknown: Int) -> Int { point.numerators.get(unknown) else 0 }
 
 // The unknowns that no row leads with. They're the ones that the Answer line calls free.
 pub spec fn free_unknowns(rows: [Equation]) -> [Int] {
   range_list(0, rows.size).filter(unknown => not is_led(unknown, rows))
 }
 
-spec fn is_led(unknown: Int, rows: [Equation]) -> Bool {
+pub spec fn is_led(unknown: Int, rows: [Equation]) -> Bool {
   any i in 0..rows.size { indent(rows[i]) == unknown }
 }
 
@@ -244,7 +244,7 @@ proof fn settling_solves_the_row(point: Point, row: Equation) {
 }
 
 // Starts from a choice of values, and settles the first `count` rows in turn.
-spec fn completed(choice: Point, rows: [Equation], count: Int) -> Point {
+pub spec fn completed(choice: Point, rows: [Equation], count: Int) -> Point {
   require 0 <= count <= rows.size
 
   if count == 0 { return choice }
@@ -274,7 +274,7 @@ proof fn completion_holds(rows: [Equation], choice: Point, count: Int) {
   }
 }
 
-proof fn completion_is_a_solution(rows: [Equation], choice: Point) {
+pub proof fn completion_is_a_solution(rows: [Equation], choice: Point) {
   require is_solved(rows)
 
   spec point = completed(choice, rows, rows.size)
