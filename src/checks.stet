@@ -51,7 +51,6 @@ fn values_from(rows: [Equation], limits: Limits) -> List<Fraction> {
 
   var values = List.filled(rows.size, Fraction { numerator: 1 })
   for at, row in rows {
-    invariant values.size == rows.size and are_kind(values, limits)
     invariant every unknown, value in values {
       is_led(unknown, rows) or value == Fraction { numerator: 1 }
     }

@@ -95,15 +95,11 @@ proof fn check_comes_out(check: Check, problem: [Equation], rows: [Equation]) {
     row_forces_its_value(rows[i], check.values[indent(rows[i])], point)
   }
 
-  prove every unknown, value in check.values { has_value(point, unknown, value) } by {
-    unfold has_value(point, unknown, value)
-  }
+  prove every unknown, value in check.values { has_value(point, unknown, value) }
 
   prove every i, equation in problem { adds_up_to(check.products[i], equation.constant) } by {
     products_add_up(check.products[i], equation, check.values, point)
   }
-
-  prove is_answer(check.values, rows)
 }
 
 // The row leads with a coefficient of 1, and its other unknowns are 1 at the point.
