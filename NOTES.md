@@ -69,9 +69,10 @@
   drafts in a row fail.
 - The search is random, and spends a fixed effort on each problem, so giving up doesn't show that no
   problem exists. With the default limits it reaches about size 25, or about 6 if nearly every
-  unknown is free. Above size 368, that effort wouldn't cover a single try, so it says so at once.
+  unknown is free, and a little less with `--check`. Above size 368, that effort wouldn't cover a
+  single try, so it says so at once.
 - At the default limits and sizes 2 to 4, one `scale`, alone or with any one other lesson that
-  there's room for, fills 30 sheets within ten seconds.
+  there's room for, fills 30 sheets within ten seconds, with or without `--check`.
 - When it gives up, it advises only changes that it would accept. Asking for just the sheets that
   it filled always works, but the other changes may not be enough.
 - A sheet's code depends only on its problems. Start with 1, and take each problem's equations from

@@ -10,6 +10,7 @@ Build it with `stet build`, which writes tmp/main.
     tmp/main plain swap fraction free contradiction
     tmp/main --size 4 --max-number 12 --sheets 25 swap+fraction swap+free
     tmp/main --size 2 --max-number 40 scale scale scale+fraction
+    tmp/main --check plain fraction free
     tmp/main --set 2 --print sheets swap fraction > sheets.txt
     tmp/main --set 2 --print keys swap fraction > keys.txt
 
@@ -34,18 +35,19 @@ problem has room for as many scalings as it has eliminations, less one for each 
 |-|-|-|
 | `--size N` | 3 | Equations and unknowns in each problem |
 | `--sheets N` | 30 | How many sheets |
-| `--max-number N` | 20 | No number in a working is further from 0 than this |
+| `--max-number N` | 20 | No number in a working or a check is further from 0 than this |
 | `--max-denominator N` | 4 | No denominator is larger than this |
 | `--set N` | 1 | The same command always prints the same problems. Change this for another set, which may share some |
 | `--print WHAT` | both | `sheets`, `keys` or `both` |
 | `--work` | | Work one problem from standard input, and print no sheets |
+| `--check` | | Have students check their answers, and put each check on the key |
 
 The output is plain text, with a form feed between pages. It exits with 2 if a request makes no
 sense, and with 1 if it can't find enough problems. Either way it says why, and prints no sheets.
 It exits with 3 if it couldn't write all the pages.
 
 If you print the sheets and the keys separately, change nothing but `--print`. Other limits or
-lessons can give other problems, even with the same `--set`.
+lessons can give other problems, even with the same `--set`, and so can `--check`.
 
 **Compare the codes before marking.** A sheet and its key have the same six-digit code in their
 headings, which depends only on that sheet's problems. If the codes differ, the key is for other
@@ -102,6 +104,26 @@ would. This is from `printf '2x + 3y = 12\n3x + 2y = 13\n' | tmp/main --work --m
 - A fraction may appear only as the constant that a division leaves. If the working needs another,
   or passes a limit, it prints nothing, says which, and exits with 1.
 
+## Checking answers
+With `--check`, each sheet's instruction ends with "Check any answer in each of the given
+equations." Each problem on a key, and the one that `--work` prints, gains a check after its count.
+This is the one for `2x + y = 7` and `4x - y = 5`:
+
+    Check with x = 2, y = 3
+      R1:  2(2) + (3) = 4 + 3 = 7
+      R2:  4(2) - (3) = 8 - 3 = 5
+
+- Each free variable is taken as 1, and the other unknowns follow from that.
+- There's a line for each given equation, from before any swap or scaling. It has the left side with
+  the values put in, then the products in lowest terms, and then their total. An equation with one
+  term skips the products, as in `2(3) = 6`. Only with `--work` can a product be a fraction.
+- A contradiction has no answer, so it gets no check. A check adds nothing to any count.
+
+**The limits cover a check's values and products,** which can be larger than any number in the
+working. A problem whose check would pass a limit is left off the sheets, so `--check` usually gives
+other problems than the same request without it. Use it for both the sheets and the keys. For such a
+problem, `--work --check` prints nothing, tells you to raise `--max-number`, and exits with 1.
+
 ## The taught method
 1. Take the unknowns from left to right, starting at the top row. If that row lacks the unknown,
    **swap** it with the first row below that has it. If none has it, the unknown is free.
@@ -132,6 +154,14 @@ numbers.
 - The last rows have exactly the same solutions as the problem.
 - The count of each kind of operation is the true count.
 
+**Proved of `--check`, on keys and with `--work`:**
+- Every problem that has a solution gets a check, and no other does. Without `--check`, none does.
+- A check's values are the key's own answer, with each free variable at 1.
+- It covers every given equation, in order. Each product is that equation's coefficient times the
+  unknown's value, and the products add up to exactly its constant, which is printed as their total.
+- Its values and products are within your limits. That's checked on every problem, which is
+  discarded or refused if it fails.
+
 **Proved of `--work`:** It prints a working only for the problem that it read, and only once every
 number has been checked against your limits. Given the equations of any problem on a sheet, and the
 same limits, the method succeeds, with the very steps and last rows that the key has. Reading those
@@ -159,23 +189,27 @@ enough to make all this true of any set that's printed:
 
 **Only tested:**
 - That the search finds problems. A command that always gave up would satisfy the proofs, and so
-  would one that took different problems for duplicates, or a kind working for an ugly one.
+  would one that took different problems for duplicates, or a kind working or check for an ugly one.
 - That the command line and a typed problem are read, and the pages are written, faithfully.
-- That `--work` refuses a problem only for a fraction or a limit that its working really meets, and
-  names that one.
+- That `--work` refuses a problem only for a fraction or a limit that its working or its check
+  really meets, and names that one.
+- That `--check` changes a set's problems only if one of their checks would pass a limit.
 - That sheets and keys that are printed by separate runs have the same problems, and so the same
   codes.
 - That the command accepts each change that it advises when it gives up.
 - That a request prints the same problems and workings as in earlier versions, unless one of its
   problems has a swap at every turn (one fewer than the size).
-- That fractions are in lowest terms, and that a working has no second one.
+- That fractions are in lowest terms, that a working has no second one, and that the products in a
+  sheet's check are whole.
 - The other rules in NOTES.md, such as how many operations each lesson takes, how many scalings
   there's room for, where swaps fall and which unknowns are free.
 
 test/audit.py reads the printed pages, works every problem again with its own solver, and tests
 them against the rules for keys and sets above. It also copies problems from sheets into `--work`,
-and marks what `--work` does with random ones.
+and marks what `--work` does with random ones. It does all of that with `--check` too, and compares
+each check with one that it writes itself.
 
 The claims are on `Key` in src/method.stet, `make_sheets` in src/search.stet, `sheet_code` in
 src/code.stet, the two pages in src/pages.stet, and `request_for`, `work_problem` and `main` in
-src/main.stet. `stet prove --list-claims` prints them with their definitions.
+src/main.stet. src/totals.stet says what makes a check right. `stet prove --list-claims` prints them
+with their definitions.
