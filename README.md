@@ -138,9 +138,9 @@ fraction but the one that was asked for. The limits cover products too, in lowes
 assume that the student cancels before multiplying: 4 × 7/4 counts as 7, and not as 28/4.
 
 ## What's proved, checked and tested
-The proofs are about the problems and keys that the command has made, and stop where it turns them
-into text, apart from the code in the headings. A solution here is one in whole numbers or
-fractions, of any size.
+The proofs cover the mathematics of each problem, key and check. Reading what you type and writing
+the pages are only tested, apart from the code in the headings. A solution here is one in whole
+numbers or fractions, of any size.
 
 **Proved of every page:** A sheet's heading and its key's both have the code of the problems that
 were made for that sheet, by the recipe in NOTES.md. Working it out can't overflow, whatever the
@@ -155,20 +155,24 @@ numbers.
 - The count of each kind of operation is the true count.
 
 **Proved of `--check`, on keys and with `--work`:**
-- Every problem that has a solution gets a check, and no other does. Without `--check`, none does.
+- A problem that's printed gets a check if it has a solution, and not otherwise. Without `--check`,
+  no problem gets one.
 - A check's values are the key's own answer, with each free variable at 1.
 - It covers every given equation, in order. Each product is that equation's coefficient times the
-  unknown's value, and the products add up to exactly its constant, which is printed as their total.
+  unknown's value, and the products add up to exactly its constant.
 - Its values and products are within your limits. That's checked on every problem, which is
-  discarded or refused if it fails.
+  discarded or refused if it fails. Running totals aren't limited, so `8 + 18 - 12` is allowed at a
+  limit of 20.
 
-**Proved of `--work`:** It prints a working only for the problem that it read, and only once every
-number has been checked against your limits. Given the equations of any problem on a sheet, and the
-same limits, the method succeeds, with the very steps and last rows that the key has. Reading those
-equations from text is only tested.
+**Proved of `--work`:**
+- It prints a working only for the problem that it read, and only once every number has been checked
+  against your limits.
+- Any problem from a sheet, worked again with the same limits, gets the same steps and answer as on
+  its key. This doesn't cover the check: `--work --check` may refuse a problem from a sheet that was
+  made without `--check`.
 
-**Checked on every problem,** which is discarded if it fails. It's proved that these checks are
-enough to make all this true of any set that's printed:
+**Checked on every problem for a sheet,** which is discarded if it fails. It's proved that this is
+enough to make all of these true of any set that's printed:
 - Every number in a working is within the limits, including products that the key doesn't print.
 - A `contradiction` problem has no solution. One with `free` has that many unknowns that can take
   any values, which then settle the rest. Any other problem has exactly one solution.
@@ -177,9 +181,9 @@ enough to make all this true of any set that's printed:
 - A working has just the swaps that were asked for. Each is forced, by a row that lacks the next
   unknown but still has others.
 - A working has just the scalings that were asked for, and a student can't dodge any of them, as
-  defined above.
+  defined above. Above size 2, taking the unknowns in another order may still avoid one.
 - A problem takes as many operations of each kind as the same problem on every other sheet.
-- No problem is another with its equations reordered, scaled or both.
+- No problem is another in the same set with its equations reordered, scaled or both.
 - No equation has a single unknown, and no two left sides are in proportion, apart from the cases
   that NOTES.md lists. That those cases can't be avoided isn't proved.
 - No equation states the value of an unknown or of its negative, as `y = 3` or `-y = 3` would. This
@@ -187,10 +191,9 @@ enough to make all this true of any set that's printed:
 - The set has every sheet and problem that the options ask for, at the size that they ask for,
   before any page is printed.
 
-**Only tested:**
+**Only tested,** besides the reading and writing:
 - That the search finds problems. A command that always gave up would satisfy the proofs, and so
   would one that took different problems for duplicates, or a kind working or check for an ugly one.
-- That the command line and a typed problem are read, and the pages are written, faithfully.
 - That `--work` refuses a problem only for a fraction or a limit that its working or its check
   really meets, and names that one.
 - That `--check` changes a set's problems only if one of their checks would pass a limit.
