@@ -87,6 +87,12 @@ test "--help covers --check" with scenarios {
   with_tool(() => { expect run_command("--help").stdout.contains("\n  --check ") })
 }
 
+test "--help doesn't promise that another set has all new problems" with scenarios {
+  with_tool(() => {
+    expect run_command("--help").stdout.contains("sets may share some")
+  })
+}
+
 test "an impossible request is refused with the reason" with scenarios {
   with_tool(() => {
     expect run_command("--size 2 plain free+swap")

@@ -1,0 +1,43 @@
+#!/usr/bin/env python3
+"""Holds what README.md tells a teacher against what the built program does."""
+import os
+import re
+import subprocess
+from fractions import Fraction
+from pathlib import Path
+
+README = (Path(__file__).parent.parent / "README.md").read_text()
+
+
+def problems_of(request):
+    """Returns a request's problems in order, in a form that ignores reordered or scaled equations."""
+    def unscaled(line):
+        left, right = line.replace(" ", "").split("=")
+        terms = [(name, int(sign + (digits or "1"))) for sign, digits, name in re.findall(r"(-?)(\d*)([xyzw])", left)]
+        return tuple((name, Fraction(n, terms[0][1])) for name, n in [*terms, ("=", int(right))])
+
+    pages = subprocess.check_output([os.environ["PROGRAM"], *request.split()], text=True)
+    questions = re.findall(r"^Problem \d+\n\n((?: .*\n)+)", pages, re.M)
+    return [tuple(sorted(map(unscaled, question.splitlines()))) for question in questions]
+
+
+def shared(first, second):
+    """Says how many of the second request's problems the first has too."""
+    a, b = problems_of(first), problems_of(second)
+    return f"{len(set(a) & set(b))} of {len(b)}"
+
+
+def says(words):
+    return words in " ".join(README.split())
+
+
+pair = re.search(r"retest(?:.+\n)+\n    tmp/main (.*)\n    tmp/main (.*)\n", README)
+assert pair, "the advice on retests has no pair of commands"
+assert len({re.sub(r"--sheets \d+", "", request) for request in pair.groups()}) == 1, "more than --sheets changes"
+first_test, both_tests = map(problems_of, pair.groups())
+retest = both_tests[len(first_test):]
+assert len(retest) == len(first_test) > 0 and not set(retest) & set(first_test), "the retest repeats the first test"
+
+assert says(f"`plain swap` and `plain fraction` share {shared('plain swap', 'plain fraction')}")
+scalings = "--size 2 scale scale scale scale"
+assert says(f"1 and 2 of `{scalings}` share {shared(scalings, f'--set 2 {scalings}')}")
