@@ -1,5 +1,7 @@
 // These tests run the real main on a simulated machine.
+import random
 import server/scenarios { CommandResult, run_command, start_command }
+import ./duplicates { Fingerprint, fingerprint }
 
 fn with_tool(scene: fn()) { scenarios.run(main, autostart: false, scene) }
 
@@ -58,6 +60,32 @@ test "with --check too, sheets and keys from separate runs belong together" with
     keys = run_command("--sheets 5 --check --print keys plain").stdout
     expect run_command("--sheets 5 --check plain")
       == CommandResult { stdout: sheets + page_break + keys }
+  })
+}
+
+fn problems_on(sheets: Str) -> List<Fingerprint> {
+  sheets.split_text("\n\n")
+    .filter(paragraph => paragraph.starts_with("    "))
+    .map(equations => fingerprint(reading.read_problem(equations.cut_text(page_break).0)))
+}
+
+test "any request with twice the sheets adds a retest that shares nothing" (seed: u32)
+    with scenarios {
+  var rng = random.new(seed)
+  lessons = ["plain", "swap", "scale", "fraction", "free", "contradiction"]
+  problems = rng.between(1, 3)
+  sheets = rng.between(1, 10)
+  var request = "--print sheets --size {rng.between(2, 3)} --set {rng.between(-99, 99)}"
+  request.add(" --max-number {rng.between(20, 40)} --max-denominator {rng.between(2, 6)}")
+  if rng.chance(0.5) { request.add(" --check") }
+  for _ in 0..problems { request.add(" {lessons[rng.below(lessons.size)]}") }
+
+  with_tool(() => {
+    first_test = run_command("--sheets {sheets} {request}").stdout
+    both_tests = run_command("--sheets {2 * sheets} {request}").stdout
+    retest = both_tests.strip_prefix(first_test + page_break) else panic("the first test changed")
+    expect problems_on(retest).size == problems_on(first_test).size == sheets * problems
+    expect not Set.of(problems_on(retest)).has_any(Set.of(problems_on(first_test)))
   })
 }
 
