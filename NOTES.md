@@ -26,6 +26,7 @@
 12. Every check puts the key's own answer into the equations that the student was given, and its
     arithmetic is right.
 13. With `--check`, every problem that has an answer gets a check of every equation.
+14. A retest made as README.md says shares no problem with the first test.
 
 ## Other rules
 - A fraction is unavoidable when it's in the answer. So a contradiction, which has no answer, can't

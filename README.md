@@ -53,8 +53,18 @@ lessons can give other problems, even with the same `--set`, and so can `--check
 headings, which depends only on that sheet's problems. If the codes differ, the key is for other
 problems. Two different sheets can share a code by chance, about once in a million.
 
-Two sets may share a problem. For a retest that shares none, ask for twice the sheets of the same
-set, with the same lessons, size and limits, and use the second half.
+**Give each new assignment its own `--set`.** Different requests with the same set often share
+problems: `plain swap` and `plain fraction` share 6 of 60. Two sets may still share some, and at
+size 2 they can share many. Sets 1 and 2 of `--size 2 scale scale scale scale` share 37 of 120,
+counting those whose equations are only reordered or scaled.
+
+**For a retest that shares no problem with the first test,** repeat the first command with nothing
+changed but `--sheets`. Ask for twice as many, and use the second half. Any other change, even to
+`--check` or to the order of the lessons, can bring problems back. Here the first command prints the
+test, and sheets 31 to 60 of the second are the retest:
+
+    tmp/main --set 3 --check --sheets 30 plain swap
+    tmp/main --set 3 --check --sheets 60 plain swap
 
 This is the key from `tmp/main --sheets 1 --print keys swap+fraction`:
 
@@ -199,6 +209,8 @@ enough to make all of these true of any set that's printed:
 - That `--check` changes a set's problems only if one of their checks would pass a limit.
 - That sheets and keys that are printed by separate runs have the same problems, and so the same
   codes.
+- That asking for more sheets leaves the earlier ones as they were. A retest relies on that, and on
+  the rule above that no problem appears twice in a set.
 - That the command accepts each change that it advises when it gives up.
 - That a request prints the same problems and workings as in earlier versions, unless one of its
   problems has a swap at every turn (one fewer than the size).
@@ -210,7 +222,8 @@ enough to make all of these true of any set that's printed:
 test/audit.py reads the printed pages, works every problem again with its own solver, and tests
 them against the rules for keys and sets above. It also copies problems from sheets into `--work`,
 and marks what `--work` does with random ones. It does all of that with `--check` too, and compares
-each check with one that it writes itself.
+each check with one that it writes itself. test/readme.py runs the commands for a retest above, and
+counts the problems that other requests share.
 
 The claims are on `Key` in src/method.stet, `make_sheets` in src/search.stet, `sheet_code` in
 src/code.stet, the two pages in src/pages.stet, and `request_for`, `work_problem` and `main` in

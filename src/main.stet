@@ -22,7 +22,7 @@ data Options {
   sheets: Positive = 30,          // how many different sheets to make
   max_number: Positive = 20,      // no number in a key is further from 0 than this
   max_denominator: Positive = 4,  // no denominator in a key is larger than this
-  set: Int = 1,                   // another number gives other problems
+  set: Int = 1,                   // which set of problems to print; two sets may share some
   print: Pages = :both,           // which pages to print
   // work one problem from standard input instead, with an equation such as 2x + 3y = 12 on each
   // line
