@@ -20,6 +20,11 @@ def names_for(size):
     return list("xyzw"[:size]) if size <= 4 else [f"x_{i + 1}" for i in range(size)]
 
 
+def names_in(problem):
+    """Returns the unknowns that a student can see in the given equations."""
+    return [name for at, name in enumerate(names_for(len(problem))) if any(row[at] for row in problem)]
+
+
 def read_number(text):
     number = Fraction(text)
     assert str(number) == text.strip().removeprefix("+"), "a fraction isn't in lowest terms"
@@ -99,20 +104,23 @@ def work(problem, is_on_sheet=True):
 
 def check_answer(answer, problem, rows):
     """Puts the printed answer into the printed problem, and returns the lessons that it shows."""
-    names = names_for(len(problem))
     for row in rows:
         if row[-1] and not any(row[:-1]):
             assert answer == f"no solution, since 0 = {row[-1]} is false"
             return Counter(contradiction=1)
 
-    values = []
-    for name, part in zip(names, answer.split(", ")):
+    names, parts, values = names_in(problem), answer.split(", "), []
+    assert set(re.findall(r"\b\d*([xyzw](?:_\d+)?)\b", answer)) == set(names) and len(parts) == len(names), (
+        f"{answer!r} doesn't name just the unknowns {names}"
+    )
+    for name, part in zip(names, parts):
         assert part == f"{name} is free" or part.startswith(f"{name} = ")
         values.append(read_terms(name if part.endswith("free") else part.split("=")[1], names))
     for equation in problem:
-        total = [sum(a * value[i] for a, value in zip(equation, values)) for i in range(len(equation))]
+        coefficients = dict(zip(names_for(len(problem)), equation))
+        total = [sum(coefficients[name] * value[i] for name, value in zip(names, values)) for i in range(len(names) + 1)]
         assert total == [0] * len(names) + [equation[-1]], "the answer doesn't solve the problem"
-    assert answer.count("free") == sum(not any(row) for row in rows)
+    assert answer.count("free") == len(names) - sum(any(row) for row in rows)
     return Counter(free=answer.count("free"), fraction=answer.count("/"))
 
 
@@ -129,7 +137,8 @@ def put_back(problem, rows):
     def added(terms):
         return " + ".join(map(str, terms)).replace("+ -", "- ")
 
-    text = "\n  Check with " + ", ".join(f"{name} = {value}" for name, value in zip(names_for(len(problem)), values)) + "\n"
+    value_of = dict(zip(names_for(len(problem)), values))
+    text = "\n  Check with " + ", ".join(f"{name} = {value_of[name]}" for name in names_in(problem)) + "\n"
     numbers = list(values)
     for at, equation in enumerate(problem, 1):
         terms = [(n, value) for n, value in zip(equation, values) if n]
@@ -266,7 +275,7 @@ def audit_work(problem, max_number, max_denominator, rng, with_checks=False):
     """Types a problem into --work, checks what's printed or why nothing is, and says which it was."""
     typed = ""
     for row in problem:
-        terms = [f"{int(n):+}{name}" for n, name in zip(row, names_for(len(problem))) if n]
+        terms = [f"{int(n):+}{name}" for n, name in zip(row, names_for(len(problem))) if n or rng.random() < 0.2]
         rng.shuffle(terms)
         typed += rng.choice(["", " "]).join([*terms, "=", str(row[-1])]).removeprefix("+") + "\n"
     limits = f"--max-number {max_number} --max-denominator {max_denominator}" + " --check" * with_checks
@@ -308,6 +317,21 @@ def textbook_problem(rng):
         if problem and rng.random() < 0.15:
             side = [-n for n in rng.choice(problem)[:-1]]
         constant = sum(n * value for n, value in zip(side, values)) if values else rng.randint(-3, 3)
+        if any(side):
+            problem.append([Fraction(n) for n in [*side, constant]])
+    return problem
+
+
+def overdetermined_problem(rng):
+    """Makes a problem that lacks some of the unknowns that its size allows. Most have a solution."""
+    size = rng.randint(2, 11)
+    values = {unknown: rng.randint(-2, 2) for unknown in rng.sample(range(size), rng.randint(1, min(size - 1, 4)))}
+    problem = []
+    while len(problem) < size:
+        side = [rng.randint(-2, 2) if unknown in values else 0 for unknown in range(size)]
+        if problem and rng.random() < 0.6:
+            side = [-n for n in rng.choice(problem)[:-1]]
+        constant = sum(side[unknown] * value for unknown, value in values.items()) + (rng.random() < 0.03)
         if any(side):
             problem.append([Fraction(n) for n in [*side, constant]])
     return problem
@@ -384,3 +408,9 @@ outcomes = Counter(
 assert outcomes.keys() >= {"--max-number in the check", "plain answer"} | {
     f"answer with {lesson}" for lesson in ("free", "fraction", "contradiction")
 }, f"the problems don't reach an ugly check and every kind of answer: {outcomes}"
+
+print("--work with missing unknowns", flush=True)
+outcomes = Counter(audit_work(overdetermined_problem(rng), 1000, 4, rng, with_checks=rng.random() < 0.5) for _ in range(500))
+assert outcomes.keys() >= {"plain answer", "answer with free", "answer with contradiction"}, (
+    f"the problems don't reach every kind of answer: {outcomes}"
+)
