@@ -27,6 +27,8 @@
     arithmetic is right.
 13. With `--check`, every problem that has an answer gets a check of every equation.
 14. A retest made as README.md says shares no problem with the first test.
+15. An answer or a check names exactly the unknowns that are in the given equations, unless there's
+    no solution.
 
 ## Other rules
 - A fraction is unavoidable when it's in the answer. So a contradiction, which has no answer, can't
@@ -84,6 +86,8 @@
 - Unknowns are x, y, z and w, or x_1, x_2 and so on above size 4.
 - `--work` accepts `1x`, `0x`, a leading `+` and tabs, though no sheet has them. A left side whose
   coefficients are all 0 has no unknown, and is refused. So is a space inside a number or a name.
+- The number of equations settles which unknowns may be typed, and the working keeps a column for
+  each of them, even one that no equation has.
 - `--work` names every line that's at fault, unless there are fewer than two equations.
 - `--work` reports the first fraction or limit that the working meets, so raising that limit may
   only uncover another obstacle. A number too long for any `--max-number` passes that limit.

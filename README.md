@@ -111,6 +111,9 @@ would. This is from `printf '2x + 3y = 12\n3x + 2y = 13\n' | tmp/main --work --m
 - The two limits apply. The example needs 36 for 3R1, which is `6x + 9y = 36` and isn't printed. The
   other options have no effect, and a lesson exits with 2.
 - The rules on lessons and shortcuts don't apply, and any unknown may be free.
+- An unknown whose coefficient is 0 in every given equation is left out of the "Answer" and "Check
+  with" lines, even if you type it as `0z`. So `x + y = 3`, `x - y = 1` and `2x + y = 5` get
+  "x = 2, y = 1". Every other unknown is listed, free or not.
 - A fraction may appear only as the constant that a division leaves. If the working needs another,
   or passes a limit, it prints nothing, says which, and exits with 1.
 
@@ -206,6 +209,7 @@ enough to make all of these true of any set that's printed:
   would one that took different problems for duplicates, or a kind working or check for an ugly one.
 - That `--work` refuses a problem only for a fraction or a limit that its working or its check
   really meets, and names that one.
+- That the "Answer" and "Check with" lines name exactly the unknowns in the given equations.
 - That `--check` changes a set's problems only if one of their checks would pass a limit.
 - That sheets and keys that are printed by separate runs have the same problems, and so the same
   codes.

@@ -10,7 +10,7 @@ part totals
 
 // The products in each row add up to that equation's constant, so no total is stored.
 pub data Check {
-  values: List<Fraction>,          // one for each unknown
+  values: List<Fraction>,          // one for each unknown that the size allows
   products: List<List<Fraction>>,  // for each given equation, each coefficient times its value
 }
 

@@ -32,8 +32,8 @@ pub fn aligned(rows: [Equation]) -> List<Text> {
   lines
 }
 
-// Says what each unknown is, given the rows that back substitution ends with.
-pub fn solution(rows: [Equation]) -> Text {
+// Says what each of a problem's unknowns is, given the rows that back substitution ends with.
+pub fn solution(problem: [Equation], rows: [Equation]) -> Text {
   proved require is_solved(rows)
 
   var parts = List.filled_by(rows.size, unknown => "{unknown_name(unknown, rows.size)} is free")
@@ -53,17 +53,27 @@ pub fn solution(rows: [Equation]) -> Text {
     parts[unknown] = "{unknown_name(unknown, rows.size)} = {value}"
   }
 
-  parts.join(", ")
+  listed(problem, parts)
 }
 
-// Gives each unknown's value, as in "x = 2, y = -7/3".
-pub fn assignments(values: [Fraction]) -> Text {
+// Gives the value of each of a problem's unknowns, as in "x = 2, y = -7/3".
+pub fn assignments(problem: [Equation], values: [Fraction]) -> Text {
   parts = List.filled_by(
     values.size,
     unknown => "{unknown_name(unknown, values.size)} = {fraction_text(values[unknown])}",
   )
 
-  parts.join(", ")
+  listed(problem, parts)
+}
+
+// There's a part for each column, but a column of zeros isn't one of the problem's unknowns.
+fn listed(problem: [Equation], parts: [Text]) -> Text {
+  var kept = List<Text>()
+  for unknown, text in parts {
+    if problem.any(equation => equation.coefficients[unknown] != 0) { kept.push(text) }
+  }
+
+  kept.join(", ")
 }
 
 // Writes one line of a check, such as "2(2) + (3) = 4 + 3 = 7".

@@ -49,7 +49,7 @@ pub fn worked_problem(key: Key) -> Text {
 
 fn check_section(key: Key) -> Text {
   check = key.check else return ""
-  var text = "\n  Check with {assignments(check.values)}\n"
+  var text = "\n  Check with {assignments(key.problem, check.values)}\n"
   for row, equation in key.problem {
     text.add("    {row_name(row)}:  {with_values(equation, check.values, check.products[row])}\n")
   }
@@ -123,7 +123,8 @@ fn subtraction_line(verb: Str, step: Subtraction, size: Int) -> Line {
 fn row_name(row: Int) -> Text { "R{row + 1}" }
 
 fn answer(key: Key) -> Text {
-  impossible = key.rows.first_where(row => row.is_contradiction()) else return solution(key.rows)
+  impossible =
+    key.rows.first_where(row => row.is_contradiction()) else return solution(key.problem, key.rows)
   "no solution, since 0 = {impossible.constant.numerator} is false"
 }
 

@@ -55,7 +55,7 @@ pub spec fn agree_at(unknown: Int, a: Point, b: Point) -> Bool {
 
 pub spec fn numerator(point: Point, unknown: Int) -> Int { point.numerators.get(unknown) else 0 }
 
-// The unknowns that no row leads with. They're the ones that the Answer line calls free.
+// The unknowns that no row leads with. The Answer line calls them free, if the problem has them.
 pub spec fn free_unknowns(rows: [Equation]) -> [Int] {
   range_list(0, rows.size).filter(unknown => not is_led(unknown, rows))
 }
