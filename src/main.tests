@@ -259,6 +259,19 @@ test "--work names the limit to raise, or says that it needs a fraction" with sc
   })
 }
 
+const beyond_any_limit = "the working has a number beyond the largest --max-number"
+
+test "--work doesn't advise raising a limit for a number that none admits" with scenarios {
+  with_tool(() => {
+    expect run_command("--work", input: "x + y = 99999999999999999999\nx - y = 0\n")
+      == refused(1, beyond_any_limit)
+    expect run_command("--work --check", input: "x + y = 21\nx - y = -9223372036854775808\n")
+      == refused(1, beyond_any_limit)
+    expect run_command("--work", input: "x + y = 9223372036854775807\ny = 0\n")
+      == refused(1, "the working has a number beyond 20; raise --max-number")
+  })
+}
+
 test "--work allows a fraction in each row that's divided" with scenarios {
   with_tool(() => {
     expect run_command("--work", input: "2x = 1\n3y = -1").stdout.contains("x = 1/2, y = -1/3\n")
