@@ -272,6 +272,29 @@ test "--work doesn't advise raising a limit for a number that none admits" with 
   })
 }
 
+test "--work advises raising --max-number for a typed number only if a limit admits it" (seed: u32)
+    with scenarios {
+  var rng = random.new(seed)
+  distance = each(-1, 0, 1, 2, rng.between(3, Int.max_value()))
+  magnitude = i128(Int.max_value()) + distance
+  limit = each(1, rng.between(2, Int.max_value() - 2))
+
+  // The others may pass the limit too, and may come first.
+  var numbers = List.filled_by(6, _ => "+{rng.between(1, 30)}")
+  numbers[rng.below(6)] =
+    "{if rng.chance(0.5) { "-" } else { "+" }}{"0".repeat(rng.below(3))}{magnitude}"
+  input = numbers.chunks(3).map(row => "{row[0]}x {row[1]}y = {row[2]}\n").join("")
+  arguments = "--work --max-number {limit} {if rng.chance(0.5) { "--check" } else { "" }}"
+
+  with_tool(() => {
+    advice = "the working has a number beyond {limit}; raise --max-number"
+    expect run_command(arguments, input: input)
+      == refused(1, if distance > 0 { beyond_any_limit } else { advice })
+    expect run_command(arguments, input: "{input}x + x = 1\n")
+      == refused(2, "line 3: x appears twice")
+  })
+}
+
 test "--work allows a fraction in each row that's divided" with scenarios {
   with_tool(() => {
     expect run_command("--work", input: "2x = 1\n3y = -1").stdout.contains("x = 1/2, y = -1/3\n")
