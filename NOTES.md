@@ -90,7 +90,8 @@
   each of them, even one that no equation has.
 - `--work` names every line that's at fault, unless there are fewer than two equations.
 - `--work` reports the first fraction or limit that the working meets, so raising that limit may
-  only uncover another obstacle. A number too long for any `--max-number` passes that limit.
+  only uncover another obstacle. A typed number that no limit admits is reported before those,
+  but after any line at fault.
 - With `--work`, the other options still need valid values, so `--size 1` exits with 2.
 - An answer leaves out a constant of 0 before a free variable, as in `x = -2y`. A working with no
   steps has the count "0 operations".

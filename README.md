@@ -116,6 +116,8 @@ would. This is from `printf '2x + 3y = 12\n3x + 2y = 13\n' | tmp/main --work --m
   "x = 2, y = 1". Every other unknown is listed, free or not.
 - A fraction may appear only as the constant that a division leaves. If the working needs another,
   or passes a limit, it prints nothing, says which, and exits with 1.
+- No limit admits a number further from 0 than 9223372036854775807. If you type one, it says that
+  "the working has a number beyond the largest --max-number", and exits with 1.
 
 ## Checking answers
 With `--check`, each sheet's instruction ends with "Check any answer in each of the given

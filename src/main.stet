@@ -136,11 +136,9 @@ fn work_problem(options: Options) -> u8 {
   }
 
   input = io.read_stdin() catch e { return report(2, "couldn't read the problem: {e}") }
-  var key = method.solve(reading.read_problem(input.utf8_lossy()), options.limits()) catch e {
-    return match e {
-      Unreadable(reason) => report_unreadable(reason)
-      Ugliness(ugliness) => report(1, obstacle(ugliness, "working", options))
-    }
+  typed = reading.read_problem(input.utf8_lossy()) catch reason { return report_unreadable(reason) }
+  var key = method.solve(typed, options.limits()) catch ugliness {
+    return report(1, obstacle(ugliness, "working", options))
   }
 
   if options.check {
@@ -154,9 +152,14 @@ fn work_problem(options: Options) -> u8 {
 fn print_working(key: Key) { io.write_stdout(pages.worked_problem(key)) }
 
 fn report_unreadable(reason: Unreadable) -> u8 {
-  :mistakes(mistakes) = reason else return report(2, "a problem needs at least 2 equations")
-  for mistake in mistakes { _ = report(2, "{mistake}") }
-  2
+  match reason {
+    :too_few_equations => report(2, "a problem needs at least 2 equations")
+    :mistakes(mistakes) => {
+      for mistake in mistakes { _ = report(2, "{mistake}") }
+      2
+    }
+    :number_too_long => report(1, beyond_every_limit("working"))
+  }
 }
 
 fn obstacle(ugliness: Ugliness, stage: Str, options: Options) -> Text {
@@ -164,10 +167,13 @@ fn obstacle(ugliness: Ugliness, stage: Str, options: Options) -> Text {
     :stray_fraction => "the {stage} needs a fraction that isn't the constant left by a division"
     :large_denominator =>
       "the {stage} has a denominator over {options.max_denominator}; raise --max-denominator"
-    :over_limit if options.max_number == Int.max_value() =>
-      "the {stage} has a number beyond the largest --max-number"
+    :over_limit if options.max_number == Int.max_value() => beyond_every_limit(stage)
     :over_limit => "the {stage} has a number beyond {options.max_number}; raise --max-number"
   }
+}
+
+fn beyond_every_limit(stage: Str) -> Text {
+  "the {stage} has a number beyond the largest --max-number"
 }
 
 fn report(exit_code: u8, message: Str) -> u8 {

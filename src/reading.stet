@@ -1,6 +1,6 @@
 // Reads a problem that the teacher has typed, with an equation on each line.
 import scan { Scanner }
-import ./equations { Equation, Ugliness }
+import ./equations { Equation }
 import ./notation { unknown_name }
 
 const digits = ascii_set_where(c => c.is_digit())
@@ -30,12 +30,14 @@ pub Mistake is Shown {
   }
 }
 
-pub type Unreadable = too_few_equations | mistakes(List<Mistake>)
+pub type Unreadable =
+  | too_few_equations
+  | mistakes(List<Mistake>)
+  | number_too_long  // No line is at fault, but no limit would admit one of the numbers.
 
 // An equation as it was typed. A number is none if it's too long for an Int.
 data Typed { coefficients: Map<Int, Int?>, constant: Int? }
 
-// Fails with Unreadable, or else with an Ugliness if a number is too long for any limit to admit.
 pub fn read_problem(text: Str) -> List<Equation> {
   lines = text.lines()
   size = lines.count(line => not line.is_blank())
@@ -86,8 +88,8 @@ fn number(sign: Int?, magnitude: Str) -> Int? { (try magnitude.parse_digits(10))
 fn Typed.equation(self, size: Int) -> Equation {
   var coefficients = List.filled(size, 0)
   for unknown, coefficient in @coefficients {
-    coefficients[unknown] = coefficient else fail Ugliness.over_limit
+    coefficients[unknown] = coefficient else fail Unreadable.number_too_long
   }
 
-  Equation(coefficients, @constant else fail Ugliness.over_limit)
+  Equation(coefficients, @constant else fail Unreadable.number_too_long)
 }

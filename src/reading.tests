@@ -69,11 +69,11 @@ test "every line at fault is named, counting blank ones" {
   ]
 }
 
-test "a number that's too long for an Int is over the limit, and isn't a mistake" {
+test "a number that's too long for an Int is refused, and isn't a mistake" {
   most = Int.max_value()
   expect read_problem("{most}x = -{most}\ny = 0") == matrix("{most} 0 -{most}; 0 1 0")
   line = each("9223372036854775808x = 1", "x = -9223372036854775808", "x = {"9".repeat(50)}")
-  expect read_problem("{line}\ny = 0") fails :over_limit
+  expect read_problem("{line}\ny = 0") fails :number_too_long
   expect mistakes_in("{line}\ny =") == [Mistake { line_number: 2, fault: :malformed }]
 }
 
