@@ -6,7 +6,8 @@ import subprocess
 from fractions import Fraction
 from pathlib import Path
 
-README = (Path(__file__).parent.parent / "README.md").read_text()
+PROJECT = Path(__file__).parent.parent
+README = (PROJECT / "README.md").read_text()
 
 
 def problems_of(request):
@@ -41,3 +42,16 @@ assert len(retest) == len(first_test) > 0 and not set(retest) & set(first_test),
 assert says(f"`plain swap` and `plain fraction` share {shared('plain swap', 'plain fraction')}")
 scalings = "--size 2 scale scale scale scale"
 assert says(f"1 and 2 of `{scalings}` share {shared(scalings, f'--set 2 {scalings}')}")
+
+# Sheet 24 of `scale` needs no scaling once its first equation is moved to the bottom.
+sheet = subprocess.check_output([os.environ["PROGRAM"], "--sheets", "24", "--print", "sheets", "scale"], text=True)
+first, *others = sheet.splitlines(keepends=True)[-3:]
+for equations, is_scaled in (([first, *others], True), ([*others, first], False)):
+    working = subprocess.check_output([os.environ["PROGRAM"], "--work"], input="".join(equations), text=True)
+    assert ("Scale" in working) == is_scaled, working
+
+# So each paragraph or item that promises a scaling has to say where the promise stops.
+for passage in re.split(r"\n(?=\n|- |\d+\. )", README + "\n" + (PROJECT / "NOTES.md").read_text()):
+    words = " ".join(passage.lower().split())
+    if "can't dodge" in words:
+        assert "above size 2, another order of the equations or of the unknowns may avoid" in words, passage
