@@ -175,6 +175,14 @@ def check_shortcuts(problem, lessons):
         assert independent == 1 or not in_proportion(a, b), "two left sides are in proportion"
 
 
+def check_every_order(problem):
+    """Checks that two equations need a scaling, whichever equation or unknown a student takes first."""
+    for rows in (problem, problem[::-1]):
+        for reordered in (rows, [[y, x, constant] for x, y, constant in rows]):
+            lines, _, _ = work(reordered, is_on_sheet=False)
+            assert any(purpose == "Scale" for purpose, *_ in lines), "another order avoids the scaling"
+
+
 def check_shape(lines, rows, tally, wanted):
     """Checks the rules in NOTES.md that make a working the same shape in every set."""
     size = len(rows)
@@ -226,6 +234,8 @@ def check_key(key, problem, lessons, max_number, max_denominator, with_checks):
     assert sum(n.denominator > 1 for n in check_numbers) <= wanted["fraction"], "a product is a fraction"
     assert sorted(heading.strip(" ()").split("+")) == sorted(lessons.split("+"))
     check_shape(lines, rows, tally, wanted)
+    if wanted["scale"] and len(problem) == 2:
+        check_every_order(problem)
     return tally
 
 
