@@ -17,9 +17,10 @@
 7. No sheet states the value of an unknown, or of its negative.
 8. A sheet and its key carry the same code, whether they're printed together or apart, and it's the
    code of the problems on that sheet.
-9. A student can't dodge any scaling on a sheet's key. Just before it, neither of the two
-   coefficients divides the other, and neither row has a factor common to all its numbers, constant
-   included. At size 2, neither of y's coefficients divides the other either.
+9. A student who takes the equations and unknowns as given can't dodge any scaling on a sheet's key.
+   Just before it, neither of the two coefficients divides the other, and neither row has a factor
+   common to all its numbers, constant included. At size 2, neither of y's coefficients divides the
+   other either. Above size 2, another order of the equations or of the unknowns may avoid a scaling.
 10. Whatever `--work` prints is right, and within my limits.
 11. Any problem copied from a sheet into `--work`, with the same limits, gets the working, answer
     and count that its key has.
@@ -55,7 +56,6 @@
 - Each `swap`, `free` and `contradiction` needs a row, and the size has to be at least one more.
 - A problem has room for as many scalings as it has eliminations, less one for each `free`. A
   refusal gives the least size that has room for all of the problem's lessons.
-- Above size 2, a student who takes the unknowns in another order may avoid a scaling.
 - On a sheet, the free variables are the last unknowns, and their coefficients in the answer are
   whole. No constant or free variable's coefficient in an answer is 0.
 - A sheet may show how an unknown depends on the free ones, as `x + 2y = 3` does.

@@ -26,10 +26,13 @@ Each word is one problem on every sheet, and names its lessons. Join lessons wit
 | `free` | An equation that turns into 0 = 0, which leaves a free variable |
 | `contradiction` | An equation that turns into something like 0 = 2. Only `swap` and `scale` can go with this |
 
-A student can't dodge a scaling. Just before it, neither of the two coefficients divides the other,
-and neither row has a factor common to all its numbers. At size 2, neither of y's coefficients
-divides the other either. With `scale`, back substitution divides every row that has an unknown. A
-problem has room for as many scalings as it has eliminations, less one for each `free`.
+A student who takes the equations and unknowns as given can't dodge a scaling. Just before it,
+neither of the two coefficients divides the other, and neither row has a factor common to all its
+numbers. At size 2, neither of y's coefficients divides the other either. Above size 2, another
+order of the equations or of the unknowns may avoid a scaling.
+
+With `scale`, back substitution divides every row that has an unknown. A problem has room for as
+many scalings as it has eliminations, less one for each `free`.
 
 | Option | Default | Meaning |
 |-|-|-|
@@ -196,7 +199,7 @@ enough to make all of these true of any set that's printed:
 - A working has just the swaps that were asked for. Each is forced, by a row that lacks the next
   unknown but still has others.
 - A working has just the scalings that were asked for, and a student can't dodge any of them, as
-  defined above. Above size 2, taking the unknowns in another order may still avoid one.
+  defined above. Above size 2, another order of the equations or of the unknowns may avoid one.
 - A problem takes as many operations of each kind as the same problem on every other sheet.
 - No problem is another in the same set with its equations reordered, scaled or both.
 - No equation has a single unknown, and no two left sides are in proportion, apart from the cases

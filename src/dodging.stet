@@ -1,4 +1,6 @@
-// Whether a student could get round a scaling, by dividing a row or eliminating another way.
+// Whether a student could get round a scaling, by dividing a row or eliminating another way. It
+// judges the rows as the taught method leaves them, so above size 2, another order of the equations
+// or of the unknowns may avoid a scaling that passes.
 import ./equations { Equation, divides }
 import ./method { Key, Scaling, calls_for_scaling, rows_after }
 
@@ -24,7 +26,7 @@ spec fn cannot_be_dodged(upper: Equation, lower: Equation, unknown: Int) -> Bool
     and (size != 2 or neither_divides(upper.coefficients[1], lower.coefficients[1]))
 }
 
-// The working has this many scalings, and a student can't dodge any of them.
+// The working has this many scalings, and a student can't dodge any of them where it stands.
 pub spec fn has_forced_scalings(key: Key, scalings: Int) -> Bool {
   opaque
   key.steps.count(step => step is :scale(_)) == scalings and every i, step in key.steps {

@@ -46,7 +46,7 @@ def read_equation(text, names):
 
 
 def check_forced(upper, lower, column):
-    """Checks that a student can't dodge a scaling between these rows."""
+    """Checks that a student can't dodge a scaling between these rows, as they stand."""
     for at in (0, 1) if len(upper) == 3 else (column,):
         a, b = upper[at], lower[at]
         assert a and b and a % b and b % a, "one coefficient divides the other"
