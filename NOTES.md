@@ -1,11 +1,7 @@
 # Notes
 
 ## Open questions
-- **Should a check's numbers be let off the limits?** They aren't today, because of rules 1 and 10.
-  A check has products that the working doesn't, and 18 of the 30 default `plain` problems have one
-  over 20. So `--check` usually gives other problems than the same request without it, and can't add
-  checks to sheets that are already handed out. `--work --check` may need a higher `--max-number`
-  than `--work`, even for a problem from a sheet, if that was made without `--check`.
+None.
 
 ## Rules that must always hold
 1. No number in a worked key is over my limit on size or on denominators.
@@ -22,8 +18,8 @@
    common to all its numbers, constant included. At size 2, neither of y's coefficients divides the
    other either. Above size 2, another order of the equations or of the unknowns may avoid a scaling.
 10. Whatever `--work` prints is right, and within my limits.
-11. Any problem copied from a sheet into `--work`, with the same limits, gets the working, answer
-    and count that its key has.
+11. Any problem copied from a sheet into `--work`, with the same limits and the same choice of
+    `--check`, gets the working, answer, count and check that its key has.
 12. Every check puts the key's own answer into the equations that the student was given, and its
     arithmetic is right.
 13. With `--check`, every problem that has an answer gets a check of every equation.

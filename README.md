@@ -140,7 +140,8 @@ This is the one for `2x + y = 7` and `4x - y = 5`:
 **The limits cover a check's values and products,** which can be larger than any number in the
 working. A problem whose check would pass a limit is left off the sheets, so `--check` usually gives
 other problems than the same request without it. Use it for both the sheets and the keys. For such a
-problem, `--work --check` prints nothing, tells you to raise `--max-number`, and exits with 1.
+problem, `--work --check` prints nothing, tells you to raise `--max-number`, and exits with 1. So to
+get a sheet's key from `--work`, use the same limits and the same choice of `--check`.
 
 ## The taught method
 1. Take the unknowns from left to right, starting at the top row. If that row lacks the unknown,
@@ -214,6 +215,8 @@ enough to make all of these true of any set that's printed:
   would one that took different problems for duplicates, or a kind working or check for an ugly one.
 - That `--work` refuses a problem only for a fraction or a limit that its working or its check
   really meets, and names that one.
+- That a problem from a sheet that was made with `--check` gets its key's check from
+  `--work --check`, with the same limits.
 - That the "Answer" and "Check with" lines name exactly the unknowns in the given equations.
 - That `--check` changes a set's problems only if one of their checks would pass a limit.
 - That sheets and keys that are printed by separate runs have the same problems, and so the same
