@@ -16,7 +16,7 @@ None.
 9. A student who takes the equations and unknowns as given can't dodge any scaling on a sheet's key.
    Just before it, neither of the two coefficients divides the other, and neither row has a factor
    common to all its numbers, constant included. At size 2, neither of y's coefficients divides the
-   other either. Above size 2, another order of the equations or of the unknowns may avoid a scaling.
+   other either. Above size 2, another order of the equations or of the unknowns may avoid one.
 10. Whatever `--work` prints is right, and within my limits.
 11. Any problem copied from a sheet into `--work`, with the same limits and the same choice of
     `--check`, gets the working, answer, count and check that its key has.

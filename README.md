@@ -202,7 +202,7 @@ enough to make all of these true of any set that's printed:
 - A working has just the scalings that were asked for, and a student can't dodge any of them, as
   defined above. Above size 2, another order of the equations or of the unknowns may avoid one.
 - A problem takes as many operations of each kind as the same problem on every other sheet.
-- No problem is another in the same set with its equations reordered, scaled or both.
+- No problem is another from the same request with its equations reordered, scaled or both.
 - No equation has a single unknown, and no two left sides are in proportion, apart from the cases
   that NOTES.md lists. That those cases can't be avoided isn't proved.
 - No equation states the value of an unknown or of its negative, as `y = 3` or `-y = 3` would. This
@@ -222,7 +222,7 @@ enough to make all of these true of any set that's printed:
 - That sheets and keys that are printed by separate runs have the same problems, and so the same
   codes.
 - That asking for more sheets leaves the earlier ones as they were. A retest relies on that, and on
-  the rule above that no problem appears twice in a set.
+  the rule above that one request never repeats a problem.
 - That the command accepts each change that it advises when it gives up.
 - That a request prints the same problems and workings as in earlier versions, unless one of its
   problems has a swap at every turn (one fewer than the size).
