@@ -16,3 +16,9 @@ expect_checksum 191052595 \
   --size 2 --set 2 plain fraction free fraction+free contradiction
 expect_checksum 3634440862 \
   --size 4 --max-number 6 swap+swap+fraction swap+swap+free swap+fraction+free+free
+expect_checksum 740515424 \
+  --size 2 scale scale+fraction scale+contradiction
+expect_checksum 438568617 \
+  scale scale+free swap+scale
+expect_checksum 3416356884 \
+  --check plain fraction free scale contradiction
