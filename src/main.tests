@@ -129,11 +129,11 @@ test "an impossible request is refused with the reason" with scenarios {
       == refused(2, "scale+free: this needs a --size of at least 3")
     expect run_command("fraction+fraction")
       == refused(2, "fraction+fraction: a problem can have only one fraction")
-    expect run_command("free+contradiction") == refused(
+    expect run_command("{each("", "plain ")}free+contradiction") == refused(
       2,
       "free+contradiction: a contradiction ends the working, so only swaps and scalings can go with it",
     )
-    expect run_command("--size 1000 plain")
+    expect run_command("--size {each(369, 1000)} plain")
       == refused(1, "a system this large is beyond the search; lower --size")
     expect run_command("--max-denominator 1 fraction")
       == refused(2, "a fraction needs a --max-number and a --max-denominator of at least 2")
@@ -238,6 +238,21 @@ test "--work: a contradiction" with scenarios {
 
         Answer: no solution, since 0 = 7 is false
         2 operations: 1 scaling, 1 elimination
+
+      """
+    expect run_command("--work", input: input) == CommandResult { stdout: working }
+  })
+}
+
+test "--work: a problem that's already solved takes no operations" with scenarios {
+  with_tool(() => {
+    input = "x = 3\ny = -2\n"
+    working = """
+        Given     R1:  x     =  3
+                  R2:      y = -2
+
+        Answer: x = 3, y = -2
+        0 operations
 
       """
     expect run_command("--work", input: input) == CommandResult { stdout: working }
@@ -408,6 +423,32 @@ test "--work --check: a product may be a fraction, and is from before a scaling"
         R2:  3(1/2) + 5(1/2) = 3/2 + 5/2 = 4
     """
   expect_check("2x + 4y = 3\n3x + 5y = 4\n", check)
+}
+
+test "--work --check: a lone unknown is swapped down, and checked where it was" with scenarios {
+  with_tool(() => {
+    input = "z = 3\ny + z = 5\n2x + 2y = 3\n"
+    working = """
+        Given                     R1:            z =    3
+                                  R2:        y + z =    5
+                                  R3:  2x + 2y     =    3
+        Swap          R1 <-> R3   R1:  2x + 2y     =    3
+                                  R3:            z =    3
+        Substitute z  R2 - R3     R2:        y     =    2
+        Substitute y  R1 - 2R2    R1:  2x          =   -1
+        Divide        R1 / 2      R1:   x          = -1/2
+
+        Answer: x = -1/2, y = 2, z = 3
+        4 operations: 1 swap, 1 division, 2 substitutions
+
+        Check with x = -1/2, y = 2, z = 3
+          R1:  (3) = 3
+          R2:  (2) + (3) = 2 + 3 = 5
+          R3:  2(-1/2) + 2(2) = -1 + 4 = 3
+
+      """
+    expect run_command("--work --check", input: input) == CommandResult { stdout: working }
+  })
 }
 
 test "--work --check leaves out a first unknown that no equation has" with scenarios {

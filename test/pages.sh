@@ -193,3 +193,117 @@ Problem 1
      x - 2y = -2
     -x + 5y = -4
 END
+
+expect_pages --check --size 2 --sheets 1 scale free contradiction <<END
+Sheet 1 of set 1, code 251663           Name: __________________________
+
+Solve each system by elimination, and show your working. If it has many
+solutions, describe them all. If it has none, show why.
+Check any answer in each of the given equations.
+
+Problem 1
+
+    2x + 5y = 2
+    3x + 7y = 2
+
+Problem 2
+
+     x + 4y = -6
+    -x - 4y =  6
+
+Problem 3
+
+     x - y =  8
+    -x + y = -3
+$form_feed
+Key to sheet 1 of set 1, code 251663: 7 operations
+
+Problem 1 (scale)
+
+  Given                    R1:  2x +  5y =  2
+                           R2:  3x +  7y =  2
+  Scale         2R2        R2:  6x + 14y =  4
+  Eliminate x   R2 - 3R1   R2:        -y = -2
+  Divide        R2 / -1    R2:         y =  2
+  Substitute y  R1 - 5R2   R1:  2x       = -8
+  Divide        R1 / 2     R1:   x       = -4
+
+  Answer: x = -4, y = 2
+  5 operations: 1 scaling, 1 elimination, 2 divisions, 1 substitution
+
+  Check with x = -4, y = 2
+    R1:  2(-4) + 5(2) = -8 + 10 = 2
+    R2:  3(-4) + 7(2) = -12 + 14 = 2
+
+Problem 2 (free)
+
+  Given                  R1:   x + 4y = -6
+                         R2:  -x - 4y =  6
+  Eliminate x  R2 + R1   R2:        0 =  0
+
+  Answer: x = -6 - 4y, y is free
+  1 operation: 1 elimination
+
+  Check with x = -10, y = 1
+    R1:  (-10) + 4(1) = -10 + 4 = -6
+    R2:  -(-10) - 4(1) = 10 - 4 = 6
+
+Problem 3 (contradiction)
+
+  Given                  R1:   x - y =  8
+                         R2:  -x + y = -3
+  Eliminate x  R2 + R1   R2:       0 =  5
+
+  Answer: no solution, since 0 = 5 is false
+  1 operation: 1 elimination
+END
+
+expect_pages --size 5 --sheets 1 --set=-7 swap+scale+fraction+free <<END
+Sheet 1 of set -7, code 494169          Name: __________________________
+
+Solve each system by elimination, and show your working. If it has many
+solutions, describe them all. If it has none, show why.
+
+Problem 1
+
+    -x_1 +  x_2 + 2x_3 -  x_4 -  x_5 =  1
+    -x_1 + 3x_2        - 2x_4        = -3
+    -x_1 + 3x_2               - 2x_5 = -1
+     x_1 +  x_2 - 6x_3 +  x_4 + 3x_5 = -5
+    -x_1 + 4x_2 - 2x_3 -  x_4        = -4
+$form_feed
+Key to sheet 1 of set -7, code 494169: 21 operations
+
+Problem 1 (swap+scale+fraction+free)
+
+  Given                       R1:  -x_1 +  x_2 +  2x_3 -  x_4 -  x_5 =   1
+                              R2:  -x_1 + 3x_2         - 2x_4        =  -3
+                              R3:  -x_1 + 3x_2                - 2x_5 =  -1
+                              R4:   x_1 +  x_2 -  6x_3 +  x_4 + 3x_5 =  -5
+                              R5:  -x_1 + 4x_2 -  2x_3 -  x_4        =  -4
+  Eliminate x_1   R2 - R1     R2:         2x_2 -  2x_3 -  x_4 +  x_5 =  -4
+  Eliminate x_1   R3 - R1     R3:         2x_2 -  2x_3 +  x_4 -  x_5 =  -2
+  Eliminate x_1   R4 + R1     R4:         2x_2 -  4x_3        + 2x_5 =  -4
+  Eliminate x_1   R5 - R1     R5:         3x_2 -  4x_3        +  x_5 =  -5
+  Eliminate x_2   R3 - R2     R3:                        2x_4 - 2x_5 =   2
+  Eliminate x_2   R4 - R2     R4:                -2x_3 +  x_4 +  x_5 =   0
+  Scale           2R5         R5:         6x_2 -  8x_3        + 2x_5 = -10
+  Eliminate x_2   R5 - 3R2    R5:                -2x_3 + 3x_4 -  x_5 =   2
+  Swap            R3 <-> R4   R3:                -2x_3 +  x_4 +  x_5 =   0
+                              R4:                        2x_4 - 2x_5 =   2
+  Eliminate x_3   R5 - R3     R5:                        2x_4 - 2x_5 =   2
+  Eliminate x_4   R5 - R4     R5:                                  0 =   0
+  Divide          R4 / 2      R4:                         x_4 -  x_5 =   1
+  Substitute x_4  R3 - R4     R3:                -2x_3        + 2x_5 =  -1
+  Substitute x_4  R2 + R4     R2:         2x_2 -  2x_3               =  -3
+  Substitute x_4  R1 + R4     R1:  -x_1 +  x_2 +  2x_3        - 2x_5 =   2
+  Divide          R3 / -2     R3:                  x_3        -  x_5 = 1/2
+  Substitute x_3  R2 + 2R3    R2:         2x_2                - 2x_5 =  -2
+  Substitute x_3  R1 - 2R3    R1:  -x_1 +  x_2                       =   1
+  Divide          R2 / 2      R2:          x_2                -  x_5 =  -1
+  Substitute x_2  R1 - R2     R1:  -x_1                       +  x_5 =   2
+  Divide          R1 / -1     R1:   x_1                       -  x_5 =  -2
+
+  Answer: x_1 = -2 + x_5, x_2 = -1 + x_5, x_3 = 1/2 + x_5, x_4 = 1 + x_5, x_5 is free
+  21 operations: 1 swap, 1 scaling, 9 eliminations, 4 divisions, 6 substitutions
+END
