@@ -1,8 +1,7 @@
-import ./method
-import ./samples { matrix, usual_limits }
+import ./samples { most, usual_limits, widest_limits, worked }
 
 fn checked(rows: Text, limits: Limits = usual_limits) -> Check {
-  var key = method.solve(matrix(rows), limits) catch _ { panic("the working is ugly") }
+  var key = worked(rows, limits) catch _ { panic("the working is ugly") }
   key.add_check()
   key.check else panic("there's no check")
 }
@@ -28,7 +27,7 @@ test outline {
 }
 
 test "a contradiction gets no check" {
-  var key = method.solve(matrix("1 2 3; 2 4 7"), usual_limits)
+  var key = worked("1 2 3; 2 4 7")
   key.add_check()
   expect key.check is none
 }
@@ -52,12 +51,10 @@ test "the limits don't cover a running total, or a product before it's cancelled
 }
 
 test "the largest numbers are refused, and don't overflow" {
-  most = Int.max_value()
-  limits = Limits { max_number: most, max_denominator: most }
-  expect checked("1 {-most} {most}; 1 {-most} {most}", limits) fails :over_limit
-  expect checked("1 {most} {most}; 1 {most} {most}", limits).values[0].numerator == 0
+  expect checked("1 {-most} {most}; 1 {-most} {most}", widest_limits) fails :over_limit
+  expect checked("1 {most} {most}; 1 {most} {most}", widest_limits).values[0].numerator == 0
 
   constant = Fraction { numerator: 1, denominator: most }
   row = Equation { coefficients: [1, most, most, most], constant }
-  expect value_from(row, 0, limits) fails :over_limit
+  expect value_from(row, 0, widest_limits) fails :over_limit
 }

@@ -1,13 +1,8 @@
-import ./equations { Limits }
-import ./method
-import ./samples { matrix }
-
-const most = Int.max_value()
+import ./samples { most, widest_limits, worked }
 
 // Takes problems such as "1 2 3; 0 5 10", with a bar between one and the next.
 fn code_for(problems: Text) -> Code {
-  limits = Limits { max_number: most, max_denominator: most }
-  sheet_code(Sheet { keys: problems.split('|').map(rows => method.solve(matrix(rows), limits)) })
+  sheet_code(Sheet { keys: problems.split('|').map(rows => worked(rows, widest_limits)) })
 }
 
 test code_for {

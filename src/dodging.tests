@@ -1,10 +1,9 @@
 import ./equations { Limits }
-import ./method
-import ./samples { matrix }
+import ./samples { worked }
 
 // Judges each scaling in the working of a problem.
 fn forced(rows: Text) -> List<Bool> {
-  key = method.solve(matrix(rows), Limits { max_number: 1000, max_denominator: 1000 })
+  key = worked(rows, Limits { max_number: 1000, max_denominator: 1000 })
   key.steps.filter_map(step => if step is :scale(scaling) { is_forced(scaling) } else { none })
 }
 

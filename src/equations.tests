@@ -1,3 +1,5 @@
+import ./samples { most, widest_limits }
+
 const limits = Limits { max_number: 12, max_denominator: 4 }
 
 fn solved(numerator: Int, denominator: Positive) -> Equation {
@@ -44,11 +46,9 @@ test "dividing leaves the constant in lowest terms, with its sign on top" {
 }
 
 test "the largest limits don't overflow" {
-  most = Int.max_value()
-  widest = Limits { max_number: most, max_denominator: most }
-  expect Equation([most], 1).times(most, widest) fails :over_limit
-  expect Equation([most], 1).minus(Equation([-most], 1), widest) fails :over_limit
-  expect Equation([1], Int.min_value()).divided_by(-1, widest) fails :over_limit
+  expect Equation([most], 1).times(most, widest_limits) fails :over_limit
+  expect Equation([most], 1).minus(Equation([-most], 1), widest_limits) fails :over_limit
+  expect Equation([1], Int.min_value()).divided_by(-1, widest_limits) fails :over_limit
 }
 
 test "only 0 = c, with c not 0, is a contradiction" {

@@ -1,12 +1,6 @@
-import ./method
-import ./samples { matrix, usual_limits }
+import ./samples { exercise, worked }
 
-fn worked(rows: Text) -> Key { method.solve(matrix(rows), usual_limits) }
 fn lessons_in(rows: Text) -> Text { Lessons.of(worked(rows)).text() }
-
-fn exercise(size: SystemSize, lessons: Text) -> Exercise {
-  Exercise(size, Lessons.read(lessons) else panic("not lessons"))
-}
 
 test "lessons are read in any order, and may repeat" {
   expect Lessons.read("plain") == Lessons {}

@@ -1,7 +1,5 @@
 import ./equations { Fraction }
-import ./samples { matrix, usual_limits }
-
-fn worked(rows: Text) -> Key { solve(matrix(rows), usual_limits) }
+import ./samples { matrix, worked }
 
 fn Key.outline(self) -> List<Text> {
   @steps.map(step => match step {

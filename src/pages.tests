@@ -1,13 +1,7 @@
-import ./method
-import ./samples { matrix, usual_limits }
+import ./samples { worked }
 
 fn sample_sheet() -> Sheet {
-  Sheet {
-    keys: [
-      method.solve(matrix("1 1 2 4; 2 2 6 11; -1 -3 2 -2"), usual_limits),
-      method.solve(matrix("1 -2 3; -2 4 -1"), usual_limits),
-    ],
-  }
+  Sheet { keys: [worked("1 1 2 4; 2 2 6 11; -1 -3 2 -2"), worked("1 -2 3; -2 4 -1")] }
 }
 
 test "a sheet has the problems, and no hint of their lessons" {
@@ -74,11 +68,11 @@ test "a key has every step, the answer and the count" {
 }
 
 test "a scaling has a line of its own, and is counted before the eliminations" {
-  key = method.solve(matrix("4 -6 1; -6 9 2"), usual_limits)
+  key = worked("4 -6 1; -6 9 2")
   expect working(key).contains("  Scale        2R2        R2:  -12x + 18y = 4\n")
   expect operations(Tally.of(key)) == "2 operations: 1 scaling, 1 elimination"
 }
 
 test "a working with nothing to do has a bare count" {
-  expect operations(Tally.of(method.solve(matrix("1 0 3; 0 1 2"), usual_limits))) == "0 operations"
+  expect operations(Tally.of(worked("1 0 3; 0 1 2"))) == "0 operations"
 }

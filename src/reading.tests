@@ -1,6 +1,6 @@
 import random
 import ./notation { aligned }
-import ./samples { matrix }
+import ./samples { matrix, most }
 
 fn mistakes_in(text: Str) -> List<Mistake> {
   _ = read_problem(text) catch Unreadable.mistakes(mistakes) { return mistakes }
@@ -70,7 +70,6 @@ test "every line at fault is named, counting blank ones" {
 }
 
 test "a number that's too long for an Int is refused, and isn't a mistake" {
-  most = Int.max_value()
   expect read_problem("{most}x = -{most}\ny = 0") == matrix("{most} 0 -{most}; 0 1 0")
   line = each("9223372036854775808x = 1", "x = -9223372036854775808", "x = {"9".repeat(50)}")
   expect read_problem("{line}\ny = 0") fails :number_too_long

@@ -1,9 +1,4 @@
-import ./lessons { Lessons }
-import ./samples { matrix, usual_limits }
-
-fn exercise(size: Int, lessons: Text) -> Exercise {
-  Exercise(size, Lessons.read(lessons) else panic("not lessons"))
-}
+import ./samples { exercise, matrix, usual_limits }
 
 fn request(size: Int, problems: Text, sheets: Positive) -> Request {
   var exercises = List<Exercise>()
