@@ -238,6 +238,6 @@ each check with one that it writes itself. test/readme.py runs the commands for 
 counts the problems that other requests share.
 
 The claims are on `Key` in src/method.stet, `make_sheets` in src/search.stet, `sheet_code` in
-src/code.stet, the two pages in src/pages.stet, and `request_for`, `work_problem` and `main` in
-src/main.stet. src/totals.stet says what makes a check right. `stet prove --list-claims` prints them
-with their definitions.
+src/code.stet, the two pages in src/pages.stet, `request_for` in src/sheet_job.stet, `work_problem`
+in src/work_job.stet, and `main`. src/totals.stet says what makes a check right.
+`stet prove --list-claims` prints them with their definitions.

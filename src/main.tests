@@ -2,6 +2,8 @@
 import random
 import server/scenarios { CommandResult, run_command, start_command }
 import ./duplicates { Fingerprint, fingerprint }
+import ./pages { page_break }
+import ./reading
 
 fn with_tool(scene: fn()) { scenarios.run(main, autostart: false, scene) }
 

@@ -6,6 +6,9 @@ import ./method { Key, Subtraction }
 import ./notation { aligned, assignments, signed_term, solution, unknown_name, with_values }
 import ./search { Sheet }
 
+// A printer starts a new page at a form feed.
+pub const page_break = "\u{c}\n"
+
 // Every sheet has the same instruction, so that it gives no lesson away.
 const instruction = """
   Solve each system by elimination, and show your working. If it has many
