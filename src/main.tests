@@ -158,107 +158,98 @@ test "a reader that goes away ends the tool with 141" with scenarios {
   })
 }
 
-test "--work: both equations need multiplying" with scenarios {
+// Expects the command to succeed, and to print these lines and nothing else.
+fn expect_working(arguments: Str, input: Str, working: Str) {
   with_tool(() => {
-    input = "2x + 3y = 12\n3x + 2y = 13\n"
-    working = """
-        Given                    R1:  2x +  3y =  12
-                                 R2:  3x +  2y =  13
-        Scale         2R2        R2:  6x +  4y =  26
-        Eliminate x   R2 - 3R1   R2:       -5y = -10
-        Divide        R2 / -5    R2:         y =   2
-        Substitute y  R1 - 3R2   R1:  2x       =   6
-        Divide        R1 / 2     R1:   x       =   3
-
-        Answer: x = 3, y = 2
-        5 operations: 1 scaling, 1 elimination, 2 divisions, 1 substitution
-
-      """
-    expect run_command("--work --max-number 36", input: input) == CommandResult { stdout: working }
+    expect run_command(arguments, input: input) == CommandResult { stdout: "{working}\n" }
   })
+}
+
+test "--work: both equations need multiplying" with scenarios {
+  working = """
+      Given                    R1:  2x +  3y =  12
+                               R2:  3x +  2y =  13
+      Scale         2R2        R2:  6x +  4y =  26
+      Eliminate x   R2 - 3R1   R2:       -5y = -10
+      Divide        R2 / -5    R2:         y =   2
+      Substitute y  R1 - 3R2   R1:  2x       =   6
+      Divide        R1 / 2     R1:   x       =   3
+
+      Answer: x = 3, y = 2
+      5 operations: 1 scaling, 1 elimination, 2 divisions, 1 substitution
+    """
+  expect_working("--work --max-number 36", "2x + 3y = 12\n3x + 2y = 13\n", working)
 }
 
 test "--work: a swap, a scaling and a fraction" with scenarios {
-  with_tool(() => {
-    input = "    -2x +  y + 2z =  1\n     4x - 2y + 2z =  1\n\n     3x + 2y - 2z =  6\n"
-    working = """
-        Given                     R1:  -2x +  y + 2z =   1
-                                  R2:   4x - 2y + 2z =   1
-                                  R3:   3x + 2y - 2z =   6
-        Eliminate x   R2 + 2R1    R2:             6z =   3
-        Scale         2R3         R3:   6x + 4y - 4z =  12
-        Eliminate x   R3 + 3R1    R3:        7y + 2z =  15
-        Swap          R2 <-> R3   R2:        7y + 2z =  15
-                                  R3:             6z =   3
-        Divide        R3 / 6      R3:              z = 1/2
-        Substitute z  R2 - 2R3    R2:        7y      =  14
-        Substitute z  R1 - 2R3    R1:  -2x +  y      =   0
-        Divide        R2 / 7      R2:         y      =   2
-        Substitute y  R1 - R2     R1:  -2x           =  -2
-        Divide        R1 / -2     R1:    x           =   1
+  working = """
+      Given                     R1:  -2x +  y + 2z =   1
+                                R2:   4x - 2y + 2z =   1
+                                R3:   3x + 2y - 2z =   6
+      Eliminate x   R2 + 2R1    R2:             6z =   3
+      Scale         2R3         R3:   6x + 4y - 4z =  12
+      Eliminate x   R3 + 3R1    R3:        7y + 2z =  15
+      Swap          R2 <-> R3   R2:        7y + 2z =  15
+                                R3:             6z =   3
+      Divide        R3 / 6      R3:              z = 1/2
+      Substitute z  R2 - 2R3    R2:        7y      =  14
+      Substitute z  R1 - 2R3    R1:  -2x +  y      =   0
+      Divide        R2 / 7      R2:         y      =   2
+      Substitute y  R1 - R2     R1:  -2x           =  -2
+      Divide        R1 / -2     R1:    x           =   1
 
-        Answer: x = 1, y = 2, z = 1/2
-        10 operations: 1 swap, 1 scaling, 2 eliminations, 3 divisions, 3 substitutions
-
-      """
-    expect run_command("--work", input: input) == CommandResult { stdout: working }
-  })
+      Answer: x = 1, y = 2, z = 1/2
+      10 operations: 1 swap, 1 scaling, 2 eliminations, 3 divisions, 3 substitutions
+    """
+  expect_working(
+    "--work",
+    "    -2x +  y + 2z =  1\n     4x - 2y + 2z =  1\n\n     3x + 2y - 2z =  6\n",
+    working,
+  )
 }
 
 test "--work: a free variable that isn't the last unknown" with scenarios {
-  with_tool(() => {
-    input = "4y+2x+z=1\n3x+6y+z=1\nz+2y+x=1\n"
-    working = """
-        Given                    R1:  2x +  4y +  z =  1
-                                 R2:  3x +  6y +  z =  1
-                                 R3:   x +  2y +  z =  1
-        Scale         2R2        R2:  6x + 12y + 2z =  2
-        Eliminate x   R2 - 3R1   R2:             -z = -1
-        Scale         2R3        R3:  2x +  4y + 2z =  2
-        Eliminate x   R3 - R1    R3:              z =  1
-        Eliminate z   R3 + R2    R3:              0 =  0
-        Divide        R2 / -1    R2:              z =  1
-        Substitute z  R1 - R2    R1:  2x +  4y      =  0
-        Divide        R1 / 2     R1:   x +  2y      =  0
+  working = """
+      Given                    R1:  2x +  4y +  z =  1
+                               R2:  3x +  6y +  z =  1
+                               R3:   x +  2y +  z =  1
+      Scale         2R2        R2:  6x + 12y + 2z =  2
+      Eliminate x   R2 - 3R1   R2:             -z = -1
+      Scale         2R3        R3:  2x +  4y + 2z =  2
+      Eliminate x   R3 - R1    R3:              z =  1
+      Eliminate z   R3 + R2    R3:              0 =  0
+      Divide        R2 / -1    R2:              z =  1
+      Substitute z  R1 - R2    R1:  2x +  4y      =  0
+      Divide        R1 / 2     R1:   x +  2y      =  0
 
-        Answer: x = -2y, y is free, z = 1
-        8 operations: 2 scalings, 3 eliminations, 2 divisions, 1 substitution
-
-      """
-    expect run_command("--work", input: input) == CommandResult { stdout: working }
-  })
+      Answer: x = -2y, y is free, z = 1
+      8 operations: 2 scalings, 3 eliminations, 2 divisions, 1 substitution
+    """
+  expect_working("--work", "4y+2x+z=1\n3x+6y+z=1\nz+2y+x=1\n", working)
 }
 
 test "--work: a contradiction" with scenarios {
-  with_tool(() => {
-    input = "4x - 6y = 1\n-6x + 9y = 2\n"
-    working = """
-        Given                   R1:    4x -  6y = 1
-                                R2:   -6x +  9y = 2
-        Scale        2R2        R2:  -12x + 18y = 4
-        Eliminate x  R2 + 3R1   R2:           0 = 7
+  working = """
+      Given                   R1:    4x -  6y = 1
+                              R2:   -6x +  9y = 2
+      Scale        2R2        R2:  -12x + 18y = 4
+      Eliminate x  R2 + 3R1   R2:           0 = 7
 
-        Answer: no solution, since 0 = 7 is false
-        2 operations: 1 scaling, 1 elimination
-
-      """
-    expect run_command("--work", input: input) == CommandResult { stdout: working }
-  })
+      Answer: no solution, since 0 = 7 is false
+      2 operations: 1 scaling, 1 elimination
+    """
+  expect_working("--work", "4x - 6y = 1\n-6x + 9y = 2\n", working)
 }
 
 test "--work: a problem that's already solved takes no operations" with scenarios {
-  with_tool(() => {
-    input = "x = 3\ny = -2\n"
-    working = """
-        Given     R1:  x     =  3
-                  R2:      y = -2
+  working = """
+      Given     R1:  x     =  3
+                R2:      y = -2
 
-        Answer: x = 3, y = -2
-        0 operations
-
-      """
-    expect run_command("--work", input: input) == CommandResult { stdout: working }
-  })
+      Answer: x = 3, y = -2
+      0 operations
+    """
+  expect_working("--work", "x = 3\ny = -2\n", working)
 }
 
 test "--work names the limit to raise, or says that it needs a fraction" with scenarios {
@@ -401,12 +392,8 @@ test "--work --check: a contradiction gets no check and no blank line" with scen
 
       Answer: no solution, since 0 = 1 is false
       1 operation: 1 elimination
-
     """
-  with_tool(() => {
-    expect run_command("--work --check", input: "x + 2y = 3\n2x + 4y = 7\n")
-      == CommandResult { stdout: working }
-  })
+  expect_working("--work --check", "x + 2y = 3\n2x + 4y = 7\n", working)
 }
 
 test "--work --check: a single term has no sum" with scenarios {
@@ -428,170 +415,146 @@ test "--work --check: a product may be a fraction, and is from before a scaling"
 }
 
 test "--work --check: a lone unknown is swapped down, and checked where it was" with scenarios {
-  with_tool(() => {
-    input = "z = 3\ny + z = 5\n2x + 2y = 3\n"
-    working = """
-        Given                     R1:            z =    3
-                                  R2:        y + z =    5
-                                  R3:  2x + 2y     =    3
-        Swap          R1 <-> R3   R1:  2x + 2y     =    3
-                                  R3:            z =    3
-        Substitute z  R2 - R3     R2:        y     =    2
-        Substitute y  R1 - 2R2    R1:  2x          =   -1
-        Divide        R1 / 2      R1:   x          = -1/2
+  working = """
+      Given                     R1:            z =    3
+                                R2:        y + z =    5
+                                R3:  2x + 2y     =    3
+      Swap          R1 <-> R3   R1:  2x + 2y     =    3
+                                R3:            z =    3
+      Substitute z  R2 - R3     R2:        y     =    2
+      Substitute y  R1 - 2R2    R1:  2x          =   -1
+      Divide        R1 / 2      R1:   x          = -1/2
 
-        Answer: x = -1/2, y = 2, z = 3
-        4 operations: 1 swap, 1 division, 2 substitutions
+      Answer: x = -1/2, y = 2, z = 3
+      4 operations: 1 swap, 1 division, 2 substitutions
 
-        Check with x = -1/2, y = 2, z = 3
-          R1:  (3) = 3
-          R2:  (2) + (3) = 2 + 3 = 5
-          R3:  2(-1/2) + 2(2) = -1 + 4 = 3
-
-      """
-    expect run_command("--work --check", input: input) == CommandResult { stdout: working }
-  })
+      Check with x = -1/2, y = 2, z = 3
+        R1:  (3) = 3
+        R2:  (2) + (3) = 2 + 3 = 5
+        R3:  2(-1/2) + 2(2) = -1 + 4 = 3
+    """
+  expect_working("--work --check", "z = 3\ny + z = 5\n2x + 2y = 3\n", working)
 }
 
 test "--work --check leaves out a first unknown that no equation has" with scenarios {
-  with_tool(() => {
-    input = "y - 2z = 0\n2y - 4z = 0\n-y + 2z = 0\n"
-    working = """
-        Given                   R1:      y - 2z = 0
-                                R2:     2y - 4z = 0
-                                R3:     -y + 2z = 0
-        Eliminate y  R2 - 2R1   R2:           0 = 0
-        Eliminate y  R3 + R1    R3:           0 = 0
+  working = """
+      Given                   R1:      y - 2z = 0
+                              R2:     2y - 4z = 0
+                              R3:     -y + 2z = 0
+      Eliminate y  R2 - 2R1   R2:           0 = 0
+      Eliminate y  R3 + R1    R3:           0 = 0
 
-        Answer: y = 2z, z is free
-        2 operations: 2 eliminations
+      Answer: y = 2z, z is free
+      2 operations: 2 eliminations
 
-        Check with y = 2, z = 1
-          R1:  (2) - 2(1) = 2 - 2 = 0
-          R2:  2(2) - 4(1) = 4 - 4 = 0
-          R3:  -(2) + 2(1) = -2 + 2 = 0
-
-      """
-    expect run_command("--work --check", input: input) == CommandResult { stdout: working }
-  })
+      Check with y = 2, z = 1
+        R1:  (2) - 2(1) = 2 - 2 = 0
+        R2:  2(2) - 4(1) = 4 - 4 = 0
+        R3:  -(2) + 2(1) = -2 + 2 = 0
+    """
+  expect_working("--work --check", "y - 2z = 0\n2y - 4z = 0\n-y + 2z = 0\n", working)
 }
 
 test "--work --check leaves out a last unknown that no equation has" with scenarios {
-  with_tool(() => {
-    input = "x + y = 3\nx - y = 1\n2x + y = 5\n"
-    working = """
-        Given                    R1:   x +   y     =  3
-                                 R2:   x -   y     =  1
-                                 R3:  2x +   y     =  5
-        Eliminate x   R2 - R1    R2:       -2y     = -2
-        Eliminate x   R3 - 2R1   R3:        -y     = -1
-        Scale         2R3        R3:       -2y     = -2
-        Eliminate y   R3 - R2    R3:             0 =  0
-        Divide        R2 / -2    R2:         y     =  1
-        Substitute y  R1 - R2    R1:   x           =  2
+  working = """
+      Given                    R1:   x +   y     =  3
+                               R2:   x -   y     =  1
+                               R3:  2x +   y     =  5
+      Eliminate x   R2 - R1    R2:       -2y     = -2
+      Eliminate x   R3 - 2R1   R3:        -y     = -1
+      Scale         2R3        R3:       -2y     = -2
+      Eliminate y   R3 - R2    R3:             0 =  0
+      Divide        R2 / -2    R2:         y     =  1
+      Substitute y  R1 - R2    R1:   x           =  2
 
-        Answer: x = 2, y = 1
-        6 operations: 1 scaling, 3 eliminations, 1 division, 1 substitution
+      Answer: x = 2, y = 1
+      6 operations: 1 scaling, 3 eliminations, 1 division, 1 substitution
 
-        Check with x = 2, y = 1
-          R1:  (2) + (1) = 2 + 1 = 3
-          R2:  (2) - (1) = 2 - 1 = 1
-          R3:  2(2) + (1) = 4 + 1 = 5
-
-      """
-    expect run_command("--work --check", input: input) == CommandResult { stdout: working }
-  })
+      Check with x = 2, y = 1
+        R1:  (2) + (1) = 2 + 1 = 3
+        R2:  (2) - (1) = 2 - 1 = 1
+        R3:  2(2) + (1) = 4 + 1 = 5
+    """
+  expect_working("--work --check", "x + y = 3\nx - y = 1\n2x + y = 5\n", working)
 }
 
 test "--work --check still lists a free unknown that an equation has" with scenarios {
-  with_tool(() => {
-    input = "x + 2y = 3\n2x + 4y = 6\n3x + 6y = 9\n-x - 2y = -3\n"
-    working = """
-        Given                   R1:   x + 2y        =  3
-                                R2:  2x + 4y        =  6
-                                R3:  3x + 6y        =  9
-                                R4:  -x - 2y        = -3
-        Eliminate x  R2 - 2R1   R2:               0 =  0
-        Eliminate x  R3 - 3R1   R3:               0 =  0
-        Eliminate x  R4 + R1    R4:               0 =  0
+  working = """
+      Given                   R1:   x + 2y        =  3
+                              R2:  2x + 4y        =  6
+                              R3:  3x + 6y        =  9
+                              R4:  -x - 2y        = -3
+      Eliminate x  R2 - 2R1   R2:               0 =  0
+      Eliminate x  R3 - 3R1   R3:               0 =  0
+      Eliminate x  R4 + R1    R4:               0 =  0
 
-        Answer: x = 3 - 2y, y is free
-        3 operations: 3 eliminations
+      Answer: x = 3 - 2y, y is free
+      3 operations: 3 eliminations
 
-        Check with x = 1, y = 1
-          R1:  (1) + 2(1) = 1 + 2 = 3
-          R2:  2(1) + 4(1) = 2 + 4 = 6
-          R3:  3(1) + 6(1) = 3 + 6 = 9
-          R4:  -(1) - 2(1) = -1 - 2 = -3
-
-      """
-    expect run_command("--work --check", input: input) == CommandResult { stdout: working }
-  })
+      Check with x = 1, y = 1
+        R1:  (1) + 2(1) = 1 + 2 = 3
+        R2:  2(1) + 4(1) = 2 + 4 = 6
+        R3:  3(1) + 6(1) = 3 + 6 = 9
+        R4:  -(1) - 2(1) = -1 - 2 = -3
+    """
+  expect_working("--work --check", "x + 2y = 3\n2x + 4y = 6\n3x + 6y = 9\n-x - 2y = -3\n", working)
 }
 
 test "--work leaves out a middle unknown that's typed only as 0y" with scenarios {
-  with_tool(() => {
-    input = "x + z = 3\nx + 0y - z = 1\n2x = 4\n"
-    working = """
-        Given                    R1:   x    +   z =  3
-                                 R2:   x    -   z =  1
-                                 R3:  2x          =  4
-        Eliminate x   R2 - R1    R2:          -2z = -2
-        Eliminate x   R3 - 2R1   R3:          -2z = -2
-        Eliminate z   R3 - R2    R3:            0 =  0
-        Divide        R2 / -2    R2:            z =  1
-        Substitute z  R1 - R2    R1:   x          =  2
+  working = """
+      Given                    R1:   x    +   z =  3
+                               R2:   x    -   z =  1
+                               R3:  2x          =  4
+      Eliminate x   R2 - R1    R2:          -2z = -2
+      Eliminate x   R3 - 2R1   R3:          -2z = -2
+      Eliminate z   R3 - R2    R3:            0 =  0
+      Divide        R2 / -2    R2:            z =  1
+      Substitute z  R1 - R2    R1:   x          =  2
 
-        Answer: x = 2, z = 1
-        5 operations: 3 eliminations, 1 division, 1 substitution
-
-      """
-    expect run_command("--work", input: input) == CommandResult { stdout: working }
-  })
+      Answer: x = 2, z = 1
+      5 operations: 3 eliminations, 1 division, 1 substitution
+    """
+  expect_working("--work", "x + z = 3\nx + 0y - z = 1\n2x = 4\n", working)
 }
 
 test "--work --check: a contradiction is the same without an unknown" with scenarios {
-  with_tool(() => {
-    input = "x + y = 3\nx - y = 1\n2x + y = 6\n"
-    working = """
-        Given                   R1:   x +   y     =  3
-                                R2:   x -   y     =  1
-                                R3:  2x +   y     =  6
-        Eliminate x  R2 - R1    R2:       -2y     = -2
-        Eliminate x  R3 - 2R1   R3:        -y     =  0
-        Scale        2R3        R3:       -2y     =  0
-        Eliminate y  R3 - R2    R3:             0 =  2
+  working = """
+      Given                   R1:   x +   y     =  3
+                              R2:   x -   y     =  1
+                              R3:  2x +   y     =  6
+      Eliminate x  R2 - R1    R2:       -2y     = -2
+      Eliminate x  R3 - 2R1   R3:        -y     =  0
+      Scale        2R3        R3:       -2y     =  0
+      Eliminate y  R3 - R2    R3:             0 =  2
 
-        Answer: no solution, since 0 = 2 is false
-        4 operations: 1 scaling, 3 eliminations
-
-      """
-    expect run_command("--work --check", input: input) == CommandResult { stdout: working }
-  })
+      Answer: no solution, since 0 = 2 is false
+      4 operations: 1 scaling, 3 eliminations
+    """
+  expect_working("--work --check", "x + y = 3\nx - y = 1\n2x + y = 6\n", working)
 }
 
 test "--work leaves out numbered unknowns that no equation has" with scenarios {
-  with_tool(() => {
-    input = "x_2 + x_4 = 5\nx_2 + 2x_4 = 7\nx_4 = 2\n2x_2 + 2x_4 = 10\nx_2 = 3\n"
-    working = """
-        Given                      R1:      x_2    +  x_4     =  5
-                                   R2:      x_2    + 2x_4     =  7
-                                   R3:                x_4     =  2
-                                   R4:     2x_2    + 2x_4     = 10
-                                   R5:      x_2               =  3
-        Eliminate x_2   R2 - R1    R2:                x_4     =  2
-        Eliminate x_2   R4 - 2R1   R4:                      0 =  0
-        Eliminate x_2   R5 - R1    R5:               -x_4     = -2
-        Eliminate x_4   R3 - R2    R3:                      0 =  0
-        Eliminate x_4   R5 + R2    R5:                      0 =  0
-        Substitute x_4  R1 - R2    R1:      x_2               =  3
+  working = """
+      Given                      R1:      x_2    +  x_4     =  5
+                                 R2:      x_2    + 2x_4     =  7
+                                 R3:                x_4     =  2
+                                 R4:     2x_2    + 2x_4     = 10
+                                 R5:      x_2               =  3
+      Eliminate x_2   R2 - R1    R2:                x_4     =  2
+      Eliminate x_2   R4 - 2R1   R4:                      0 =  0
+      Eliminate x_2   R5 - R1    R5:               -x_4     = -2
+      Eliminate x_4   R3 - R2    R3:                      0 =  0
+      Eliminate x_4   R5 + R2    R5:                      0 =  0
+      Substitute x_4  R1 - R2    R1:      x_2               =  3
 
-        Answer: x_2 = 3, x_4 = 2
-        6 operations: 5 eliminations, 1 substitution
-
-      """
-    expect run_command("--work", input: input) == CommandResult { stdout: working }
-  })
+      Answer: x_2 = 3, x_4 = 2
+      6 operations: 5 eliminations, 1 substitution
+    """
+  expect_working(
+    "--work",
+    "x_2 + x_4 = 5\nx_2 + 2x_4 = 7\nx_4 = 2\n2x_2 + 2x_4 = 10\nx_2 = 3\n",
+    working,
+  )
 }
 
 test "--work --check doesn't pad its labels" with scenarios {
