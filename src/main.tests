@@ -4,6 +4,7 @@ import server/scenarios { CommandResult, run_command, start_command }
 import ./duplicates { Fingerprint, fingerprint }
 import ./pages { page_break }
 import ./reading
+import ./samples { most }
 
 fn with_tool(scene: fn()) { scenarios.run(main, autostart: false, scene) }
 
@@ -260,45 +261,44 @@ test "--work names the limit to raise, or says that it needs a fraction" with sc
       == refused(1, "the working has a denominator over 4; raise --max-denominator")
     expect run_command("--work --max-denominator 5", input: "2x + 3y = 4\n3x + 2y = 5\n")
       == refused(1, "the working needs a fraction that isn't the constant left by a division")
-    expect run_command(
-      "--work --max-number {Int.max_value()}",
-      input: "x = {"9".repeat(19)}\ny = 1",
-    ) == refused(1, "the working has a number beyond the largest --max-number")
   })
 }
 
-const beyond_any_limit = "the working has a number beyond the largest --max-number"
+const beyond_any_limit = "beyond the largest --max-number"
 
-test "--work doesn't advise raising a limit for a number that none admits" with scenarios {
-  with_tool(() => {
-    expect run_command("--work", input: "x + y = 99999999999999999999\nx - y = 0\n")
-      == refused(1, beyond_any_limit)
-    expect run_command("--work --check", input: "x + y = 21\nx - y = -9223372036854775808\n")
-      == refused(1, beyond_any_limit)
-    expect run_command("--work", input: "x + y = 9223372036854775807\ny = 0\n")
-      == refused(1, "the working has a number beyond 20; raise --max-number")
-  })
+// Returns the options and the input for problems with a number near the largest limit, on either
+// side of it, and how the complaint about each should end.
+fn drawn_long_numbers(seed: u32) -> List<(Text, Text, Text)> {
+  var rng = random.new(seed), cases = List<(Text, Text, Text)>()
+  for distance in [-1, 0, 1, 2, rng.between(3, most)] {
+    for limit in [1, rng.between(2, most - 2)] {
+      // The others may pass the limit too, and may come first.
+      var numbers = List.filled_by(6, _ => "+{rng.between(1, 30)}")
+      sign = if rng.chance(0.5) { "-" } else { "+" }
+      numbers[rng.below(6)] = "{sign}{"0".repeat(rng.below(3))}{i128(most) + distance}"
+      input = numbers.chunks(3).map(row => "{row[0]}x {row[1]}y = {row[2]}\n").join("")
+      options = "--max-number {limit} {if rng.chance(0.5) { "--check" } else { "" }}"
+      ending = if distance > 0 { beyond_any_limit } else { "beyond {limit}; raise --max-number" }
+      cases.push((options, input, ending))
+    }
+  }
+
+  cases
 }
 
 test "--work advises raising --max-number for a typed number only if a limit admits it" (seed: u32)
     with scenarios {
-  var rng = random.new(seed)
-  distance = each(-1, 0, 1, 2, rng.between(3, Int.max_value()))
-  magnitude = i128(Int.max_value()) + distance
-  limit = each(1, rng.between(2, Int.max_value() - 2))
-
-  // The others may pass the limit too, and may come first.
-  var numbers = List.filled_by(6, _ => "+{rng.between(1, 30)}")
-  numbers[rng.below(6)] =
-    "{if rng.chance(0.5) { "-" } else { "+" }}{"0".repeat(rng.below(3))}{magnitude}"
-  input = numbers.chunks(3).map(row => "{row[0]}x {row[1]}y = {row[2]}\n").join("")
-  arguments = "--work --max-number {limit} {if rng.chance(0.5) { "--check" } else { "" }}"
-
+  examples: List<(Text, Text, Text)> = [
+    ("", "x + y = 99999999999999999999\nx - y = 0\n", beyond_any_limit),
+    ("--check", "x + y = 21\nx - y = -9223372036854775808\n", beyond_any_limit),
+    ("--max-number {most}", "x = {"9".repeat(19)}\ny = 1", beyond_any_limit),
+    ("", "x + y = 9223372036854775807\ny = 0\n", "beyond 20; raise --max-number"),
+  ]
+  (options, input, ending) = each(examples + drawn_long_numbers(seed))
   with_tool(() => {
-    advice = "the working has a number beyond {limit}; raise --max-number"
-    expect run_command(arguments, input: input)
-      == refused(1, if distance > 0 { beyond_any_limit } else { advice })
-    expect run_command(arguments, input: "{input}x + x = 1\n")
+    expect run_command("--work {options}", input: input)
+      == refused(1, "the working has a number {ending}")
+    expect run_command("--work {options}", input: "{input.trim_end()}\nx + x = 1\n")
       == refused(2, "line 3: x appears twice")
   })
 }
@@ -574,7 +574,6 @@ test "--work --check prints nothing if only the check passes a limit" with scena
     expect run_command("--work --check --max-number 24", input: input).stdout
       .ends_with("R2:  3(8) - 2(7) = 24 - 14 = 10\n")
 
-    most = Int.max_value()
     expect run_command("--work --check --max-number {most}", input: "x - y = {most}\n".repeat(2))
       == refused(1, "the check has a number beyond the largest --max-number")
   })
