@@ -2,53 +2,44 @@
 # Tests the built program, $PROGRAM, where a search has to run its whole course.
 set -eu
 
+# Runs the program, and expects this exit code and a complaint that matches this pattern.
+expect_complaint() {
+  expected=$1 pattern=$2
+  shift 2
+  code=0
+  "$PROGRAM" "$@" 2> err || code=$?
+  test "$code" = "$expected"
+  grep -q "$pattern" err
+}
+
+# Expects the search to give up with such a complaint, and to print nothing.
+expect_shortfall() {
+  expect_complaint 1 "$@" > out
+  test ! -s out
+}
+
 # Only four different problems fit these limits, so a set of five prints nothing.
 "$PROGRAM" --size 2 --max-number 1 --sheets 4 free > out
 test "$(grep -c '^Sheet' out)" = 4
-
-code=0
-"$PROGRAM" --size 2 --max-number 1 --sheets 5 free > out 2> err || code=$?
-test "$code" = 1
-test ! -s out
-grep -qF 'filled only 4 of 5 sheets, and then found no new free problem within the limits' err
+expect_shortfall 'filled only 4 of 5 sheets, and then found no new free problem within the limits' \
+  --size 2 --max-number 1 --sheets 5 free
 
 # These limits would allow more problems if a sheet could state the value of y.
-expect_only() {
-  code=0
-  "$PROGRAM" --size 2 --max-number 2 --sheets $(($1 + 1)) "$2" > out 2> err || code=$?
-  test "$code" = 1
-  test ! -s out
-  grep -qF "filled only $1 of $(($1 + 1)) sheets" err
-}
-
-expect_only 20 swap
-expect_only 12 swap+fraction
+expect_shortfall 'filled only 20 of 21 sheets' --size 2 --max-number 2 --sheets 21 swap
+expect_shortfall 'filled only 12 of 13 sheets' --size 2 --max-number 2 --sheets 13 swap+fraction
 
 # No problem at all fits these, so fewer sheets wouldn't help.
-code=0
-"$PROGRAM" --size 20 --max-number 1 plain > out 2> err || code=$?
-test "$code" = 1
-test ! -s out
-grep -q 'filled only 0 of 30 sheets, .*; raise --max-number or lower --size$' err
+expect_shortfall 'filled only 0 of 30 sheets, .*; raise --max-number or lower --size$' \
+  --size 20 --max-number 1 plain
 
 # These lessons need a size of 3, so a lower one would only be refused.
-code=0
-"$PROGRAM" --max-number 3 fraction+free+free > out 2> err || code=$?
-test "$code" = 1
-test ! -s out
-grep -q 'filled only 0 of 30 sheets, .*; raise --max-number or choose other lessons$' err
+expect_shortfall 'filled only 0 of 30 sheets, .*; raise --max-number or choose other lessons$' \
+  --max-number 3 fraction+free+free
 
 # A set that couldn't be written isn't reported as a success.
 if [ -w /dev/full ]; then
-  code=0
-  "$PROGRAM" plain > /dev/full 2> err || code=$?
-  test "$code" = 3
-  grep -qF 'the output is incomplete' err
-
-  code=0
-  printf 'x = 1\ny = 2\n' | "$PROGRAM" --work > /dev/full 2> err || code=$?
-  test "$code" = 3
-  grep -qF 'the output is incomplete' err
+  expect_complaint 3 'the output is incomplete' plain > /dev/full
+  printf 'x = 1\ny = 2\n' | expect_complaint 3 'the output is incomplete' --work > /dev/full
 fi
 
 # One scaling, alone or with another lesson, fills thirty sheets within ten seconds, with
