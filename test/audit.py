@@ -4,45 +4,16 @@
 It reads only the printed pages, works each sheet again in exact fractions by the method in
 README.md, and compares that with the key line by line. It shares no code with the program.
 """
-import os
 import random
 import re
-import subprocess
 from collections import Counter
 from fractions import Fraction
 from itertools import combinations
 from math import gcd
 
+from marker.paper import names_for, names_in, printed_by, read_equation, read_pages, read_problem, read_terms, run, undisguised
+
 KINDS = {"Swap": "swap", "Scale": "scaling", "Eliminate": "elimination", "Divide": "division", "Substitute": "substitution"}
-
-
-def names_for(size):
-    return list("xyzw"[:size]) if size <= 4 else [f"x_{i + 1}" for i in range(size)]
-
-
-def names_in(problem):
-    """Returns the unknowns that a student can see in the given equations."""
-    return [name for at, name in enumerate(names_for(len(problem))) if any(row[at] for row in problem)]
-
-
-def read_number(text):
-    number = Fraction(text)
-    assert str(number) == text.strip().removeprefix("+"), "a fraction isn't in lowest terms"
-    return number
-
-
-def read_terms(text, names):
-    """Reads a sum such as "3/2 - 2y + z" as a coefficient for each name, and then a constant."""
-    row = [Fraction(0)] * (len(names) + 1)
-    for term in re.findall(r"[+-]?[^+-]+", text.replace(" ", "")):
-        sign, number, name = re.fullmatch(r"([+-]?)([\d/]*)(.*)", term).groups()
-        row[names.index(name) if name else -1] += read_number(sign + (number or "1"))
-    return row
-
-
-def read_equation(text, names):
-    left, right = text.split("=")
-    return read_terms(left, names)[:-1] + [read_number(right)]
 
 
 def check_forced(upper, lower, column):
@@ -241,7 +212,7 @@ def check_key(key, problem, lessons, max_number, max_denominator, with_checks):
 
 def check_copy(question, key, limits):
     """Checks that a problem that's copied from a sheet into --work gets what its key has."""
-    worked = subprocess.check_output([os.environ["PROGRAM"], "--work", *limits.split()], input=question, text=True)
+    worked = printed_by(f"--work {limits}", question)
     assert worked == key.split("\n\n", 1)[1], "--work differs from the key"
 
 
@@ -255,22 +226,21 @@ def audit(problems, size, max_number=20, max_denominator=4, sheets=30, with_chec
     limits = f"--max-number {max_number} --max-denominator {max_denominator}" + " --check" * with_checks
     options = f"--size {size} {limits} --sheets {sheets}"
     print(options, *problems, flush=True)
-    output = subprocess.check_output([os.environ["PROGRAM"], *options.split(), *problems], text=True)
-    pages = [re.split(r"\nProblem \d+", page) for page in output.split("\f\n")]
+    pages = read_pages(printed_by(" ".join([options, *problems])))
     assert len(pages) == 2 * sheets and all(len(page) == 1 + len(problems) for page in pages)
 
     seen, all_tallies = set(), []
     for number, (sheet, key) in enumerate(zip(pages[:sheets], pages[sheets:]), 1):
         tallies, numbers = [], []
         for lessons, question, worked in zip(problems, sheet[1:], key[1:]):
-            problem = [read_equation(line, names_for(size)) for line in question.strip().split("\n")]
+            problem = read_problem(question)
             assert len(problem) == size
             numbers += [n for row in problem for n in row]
             check_shortcuts(problem, lessons)
             tallies.append(check_key(worked, problem, lessons, max_number, max_denominator, with_checks))
             if number <= 5:
                 check_copy(question, worked, limits)
-            seen.add(tuple(sorted(tuple(n / next(filter(None, row)) for n in row) for row in problem)))
+            seen.add(undisguised(problem))
         total = sum(sum(tally.values()) for tally in tallies)
         label = f"{number} of set 1, code {code_of(numbers)}"
         assert sheet[0].startswith(f"Sheet {label}".ljust(40) + "Name: ")
@@ -289,7 +259,7 @@ def audit_work(problem, max_number, max_denominator, rng, with_checks=False):
         rng.shuffle(terms)
         typed += rng.choice(["", " "]).join([*terms, "=", str(row[-1])]).removeprefix("+") + "\n"
     limits = f"--max-number {max_number} --max-denominator {max_denominator}" + " --check" * with_checks
-    outcome = subprocess.run([os.environ["PROGRAM"], "--work", *limits.split()], input=typed, capture_output=True, text=True)
+    outcome = run(f"--work {limits}", typed)
     context = f"{limits}\n{typed}{outcome.stdout}{outcome.stderr}"
 
     lines, rows, numbers = work(problem, is_on_sheet=False)

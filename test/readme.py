@@ -1,10 +1,9 @@
 #!/usr/bin/env python3
 """Holds what README.md tells a teacher against what the built program does."""
-import os
 import re
-import subprocess
-from fractions import Fraction
 from pathlib import Path
+
+from marker.paper import printed_by, read_pages, read_problem, undisguised
 
 PROJECT = Path(__file__).parent.parent
 README = (PROJECT / "README.md").read_text()
@@ -12,14 +11,8 @@ README = (PROJECT / "README.md").read_text()
 
 def problems_of(request):
     """Returns a request's problems in order, in a form that ignores reordered or scaled equations."""
-    def unscaled(line):
-        left, right = line.replace(" ", "").split("=")
-        terms = [(name, int(sign + (digits or "1"))) for sign, digits, name in re.findall(r"(-?)(\d*)([xyzw])", left)]
-        return tuple((name, Fraction(n, terms[0][1])) for name, n in [*terms, ("=", int(right))])
-
-    pages = subprocess.check_output([os.environ["PROGRAM"], *request.split()], text=True)
-    questions = re.findall(r"^Problem \d+\n\n((?: .*\n)+)", pages, re.M)
-    return [tuple(sorted(map(unscaled, question.splitlines()))) for question in questions]
+    sheets = [page for page in read_pages(printed_by(request)) if page[0].startswith("Sheet")]
+    return [undisguised(read_problem(question)) for sheet in sheets for question in sheet[1:]]
 
 
 def shared(first, second):
@@ -44,10 +37,10 @@ scalings = "--size 2 scale scale scale scale"
 assert says(f"1 and 2 of `{scalings}` share {shared(scalings, f'--set 2 {scalings}')}")
 
 # Sheet 24 of `scale` needs no scaling once its first equation is moved to the bottom.
-sheet = subprocess.check_output([os.environ["PROGRAM"], "--sheets", "24", "--print", "sheets", "scale"], text=True)
+sheet = printed_by("--sheets 24 --print sheets scale")
 first, *others = sheet.splitlines(keepends=True)[-3:]
 for equations, is_scaled in (([first, *others], True), ([*others, first], False)):
-    working = subprocess.check_output([os.environ["PROGRAM"], "--work"], input="".join(equations), text=True)
+    working = printed_by("--work", "".join(equations))
     assert ("Scale" in working) == is_scaled, working
 
 # So each paragraph or item that promises a scaling has to say where the promise stops.
