@@ -12,6 +12,7 @@ from itertools import combinations
 from math import gcd
 
 from marker.paper import names_for, names_in, printed_by, read_equation, read_pages, read_problem, read_terms, run, undisguised
+from marker.solver import NO_CHECK, Working, write_check
 
 KINDS = {"Swap": "swap", "Scale": "scaling", "Eliminate": "elimination", "Divide": "division", "Substitute": "substitution"}
 
@@ -24,62 +25,13 @@ def check_forced(upper, lower, column):
     assert all(gcd(*map(int, row)) == 1 for row in (upper, lower)), "a row has a common factor"
 
 
-def work(problem, is_on_sheet=True):
-    """Returns the lines of the working, the last rows, and every number met on the way."""
-    rows, size, names = list(problem), len(problem), names_for(len(problem))
-    lines = [("" if at else "Given", "", at, row) for at, row in enumerate(rows)]
-    numbers = [n for row in rows for n in row]
-
-    def subtract(verb, column, target, source):
-        multiplier = rows[target][column] / rows[source][column]
-        product = [multiplier * n for n in rows[source]]
-        rows[target] = [a - b for a, b in zip(rows[target], product)]
-        numbers.extend([multiplier, *product, *rows[target]])
-        times = "" if abs(multiplier) == 1 else abs(multiplier)
-        formula = f"R{target + 1} {'-' if multiplier > 0 else '+'} {times}R{source + 1}"
-        lines.append((f"{verb} {names[column]}", formula, target, rows[target]))
-
-    pivots = []
-    for column in range(size):
-        top = len(pivots)
-        having = [at for at in range(top, size) if rows[at][column]]
-        if not having:
-            continue
-        pivots.append(column)
-        if (lower := having[0]) != top:
-            assert any(rows[top][:-1]) or not is_on_sheet, "a swap only moves 0 = 0"
-            rows[top], rows[lower] = rows[lower], rows[top]
-            lines.append(("Swap", f"R{top + 1} <-> R{lower + 1}", top, rows[top]))
-            lines.append(("", "", lower, rows[lower]))
-        for target in having[1:]:
-            if (factor := (rows[target][column] / rows[top][column]).denominator) > 1:
-                if is_on_sheet:
-                    check_forced(rows[top], rows[target], column)
-                rows[target] = [factor * n for n in rows[target]]
-                numbers.extend([Fraction(factor), *rows[target]])
-                lines.append(("Scale", f"{factor}R{target + 1}", target, rows[target]))
-            subtract("Eliminate", column, target, top)
-            if rows[target][-1] and not any(rows[target][:-1]):
-                return lines, rows, numbers
-
-    for source, column in reversed(list(enumerate(pivots))):
-        if (divisor := rows[source][column]) != 1:
-            rows[source] = [n / divisor for n in rows[source]]
-            numbers.extend([divisor, *rows[source]])
-            lines.append(("Divide", f"R{source + 1} / {divisor}", source, rows[source]))
-        for target in reversed(range(source)):
-            if rows[target][column]:
-                subtract("Substitute", column, target, source)
-    return lines, rows, numbers
-
-
-def check_answer(answer, problem, rows):
+def check_answer(answer, working):
     """Puts the printed answer into the printed problem, and returns the lessons that it shows."""
-    for row in rows:
-        if row[-1] and not any(row[:-1]):
-            assert answer == f"no solution, since 0 = {row[-1]} is false"
-            return Counter(contradiction=1)
+    if row := working.contradiction():
+        assert answer == f"no solution, since 0 = {row[-1]} is false"
+        return Counter(contradiction=1)
 
+    problem = working.problem
     names, parts, values = names_in(problem), answer.split(", "), []
     assert set(re.findall(r"\b\d*([xyzw](?:_\d+)?)\b", answer)) == set(names) and len(parts) == len(names), (
         f"{answer!r} doesn't name just the unknowns {names}"
@@ -91,34 +43,8 @@ def check_answer(answer, problem, rows):
         coefficients = dict(zip(names_for(len(problem)), equation))
         total = [sum(coefficients[name] * value[i] for name, value in zip(names, values)) for i in range(len(names) + 1)]
         assert total == [0] * len(names) + [equation[-1]], "the answer doesn't solve the problem"
-    assert answer.count("free") == len(names) - sum(any(row) for row in rows)
+    assert answer.count("free") == len(names) - sum(any(row) for row in working.rows)
     return Counter(free=answer.count("free"), fraction=answer.count("/"))
-
-
-def put_back(problem, rows):
-    """Returns the text that --check should add to a working, and every number in it."""
-    if any(row[-1] and not any(row[:-1]) for row in rows):
-        return "", []
-
-    values = [Fraction(1)] * len(problem)
-    for row in filter(any, reversed(rows)):
-        first = next(at for at, n in enumerate(row) if n)
-        values[first] = row[-1] - sum(n * value for n, value in zip(row[first + 1:-1], values[first + 1:]))
-
-    def added(terms):
-        return " + ".join(map(str, terms)).replace("+ -", "- ")
-
-    value_of = dict(zip(names_for(len(problem)), values))
-    text = "\n  Check with " + ", ".join(f"{name} = {value_of[name]}" for name in names_in(problem)) + "\n"
-    numbers = list(values)
-    for at, equation in enumerate(problem, 1):
-        terms = [(n, value) for n, value in zip(equation, values) if n]
-        left = added({1: "", -1: "-"}.get(n, str(n)) + f"({value})" for n, value in terms)
-        products = [n * value for n, value in terms]
-        assert sum(products) == equation[-1], "the check doesn't come out"
-        text += f"    R{at}:  {left} = " + (f"{added(products)} = " if len(terms) > 1 else "") + f"{sum(products)}\n"
-        numbers += products
-    return text, numbers
 
 
 def without_check(text, check):
@@ -150,61 +76,64 @@ def check_every_order(problem):
     """Checks that two equations need a scaling, whichever equation or unknown a student takes first."""
     for rows in (problem, problem[::-1]):
         for reordered in (rows, [[y, x, constant] for x, y, constant in rows]):
-            lines, _, _ = work(reordered, is_on_sheet=False)
-            assert any(purpose == "Scale" for purpose, *_ in lines), "another order avoids the scaling"
+            assert Working(reordered).scalings, "another order avoids the scaling"
 
 
-def check_shape(lines, rows, tally, wanted):
+def check_shape(working, tally, wanted):
     """Checks the rules in NOTES.md that make a working the same shape in every set."""
-    size = len(rows)
+    size = len(working.rows)
     rank = size - wanted["free"] - wanted["contradiction"]
     expected = Counter(swap=wanted["swap"], scaling=wanted["scale"])
     expected["elimination"] = sum(size - 1 - top for top in range(rank)) - wanted["swap"]
     if not wanted["contradiction"]:
         expected["division"] = rank if wanted["scale"] else rank - 1 or wanted["fraction"]
         expected["substitution"] = sum(range(rank))
-        for at, row in enumerate(rows[:rank]):
+        for at, row in enumerate(working.rows[:rank]):
             assert row[at] == 1, "the free variables aren't the last unknowns"
             assert all(row[rank:]), "an answer has a 0"
             assert all(n.denominator == 1 for n in row[:-1]), "a free variable has a fraction"
     assert tally == +expected, "the count doesn't follow from the size and the lessons"
 
-    for (purpose, _, upper, _), (_, _, lower, _) in zip(lines, lines[1:]):
-        if purpose == "Swap":
-            assert lower == upper + 1, "a swap isn't between neighbors"
-            assert upper > 0 or wanted["swap"] == rank - 1, "the first row is swapped needlessly"
+    for raised, lowered in zip(working.lines, working.lines[1:]):
+        if raised.purpose == "Swap":
+            assert any(lowered.equation[:-1]), "a swap only moves 0 = 0"
+            assert lowered.row == raised.row + 1, "a swap isn't between neighbors"
+            assert raised.row > 0 or wanted["swap"] == rank - 1, "the first row is swapped needlessly"
 
 
-def check_working(text, problem, lines, rows):
+def check_working(text, working):
     """Checks a working, its answer and its count. Returns the operations, and the answer's lessons."""
-    working, ending = text.strip("\n").split("\n\n")
+    size = len(working.problem)
+    steps, ending = text.strip("\n").split("\n\n")
     printed = []
-    for line in working.split("\n"):
+    for line in steps.split("\n"):
         purpose, formula, row, equation = re.fullmatch(r" *(.*?) *(\d+R\d+|R\d+ .*?)? +R(\d+):(.*)", line).groups()
-        printed.append((purpose, formula or "", int(row) - 1, read_equation(equation, names_for(len(problem)))))
-    assert printed == lines, "the key doesn't follow the method"
+        printed.append((purpose, formula or "", int(row) - 1, read_equation(equation, names_for(size))))
+    assert printed == working.lines, "the key doesn't follow the method"
 
     answer, count = ending.split("\n")
-    tally = Counter(KINDS[line[0].split()[0]] for line in lines[len(problem):] if line[0])
+    tally = Counter(KINDS[line.purpose.split()[0]] for line in working.lines[size:] if line.purpose)
     stated = {noun: int(n) for n, noun in re.findall(r"(\d+) (\w+?)s?\b", count)}
     assert stated == {"operation": sum(tally.values()), **tally}
-    return tally, check_answer(answer.removeprefix("  Answer: "), problem, rows)
+    return tally, check_answer(answer.removeprefix("  Answer: "), working)
 
 
 def check_key(key, problem, lessons, max_number, max_denominator, with_checks):
     """Checks one problem's key, and returns its operations by kind."""
     heading, text = key.split("\n\n", 1)
-    lines, rows, numbers = work(problem)
-    check, check_numbers = put_back(problem, rows) if with_checks else ("", [])
-    tally, shown = check_working(without_check(text, check), problem, lines, rows)
-    assert all(abs(n.numerator) <= max_number and n.denominator <= max_denominator for n in numbers + check_numbers)
+    working = Working(problem)
+    check = write_check(working) if with_checks else NO_CHECK
+    tally, shown = check_working(without_check(text, check.text), working)
+    assert all(abs(n.numerator) <= max_number and n.denominator <= max_denominator for n in working.numbers + check.numbers)
 
     wanted = Counter(word for word in lessons.split("+") if word != "plain")
     assert shown + Counter(swap=tally["swap"], scale=tally["scaling"]) == wanted
-    assert sum(n.denominator > 1 for n in numbers) == wanted["fraction"], "a stray fraction"
-    assert sum(n.denominator > 1 for n in check_numbers) <= wanted["fraction"], "a product is a fraction"
+    assert sum(n.denominator > 1 for n in working.numbers) == wanted["fraction"], "a stray fraction"
+    assert sum(n.denominator > 1 for n in check.numbers) <= wanted["fraction"], "a product is a fraction"
     assert sorted(heading.strip(" ()").split("+")) == sorted(lessons.split("+"))
-    check_shape(lines, rows, tally, wanted)
+    check_shape(working, tally, wanted)
+    for scaling in working.scalings:
+        check_forced(*scaling)
     if wanted["scale"] and len(problem) == 2:
         check_every_order(problem)
     return tally
@@ -262,28 +191,28 @@ def audit_work(problem, max_number, max_denominator, rng, with_checks=False):
     outcome = run(f"--work {limits}", typed)
     context = f"{limits}\n{typed}{outcome.stdout}{outcome.stderr}"
 
-    lines, rows, numbers = work(problem, is_on_sheet=False)
-    allowed_fractions = sum(purpose == "Divide" and row[-1].denominator > 1 for purpose, _, _, row in lines)
+    working = Working(problem)
+    allowed_fractions = sum(line.purpose == "Divide" and line.equation[-1].denominator > 1 for line in working.lines)
     obstacles = {
-        "fraction": sum(n.denominator > 1 for n in numbers) > allowed_fractions,
-        "--max-number": any(abs(n.numerator) > max_number for n in numbers),
-        "--max-denominator": any(n.denominator > max_denominator for n in numbers),
+        "fraction": sum(n.denominator > 1 for n in working.numbers) > allowed_fractions,
+        "--max-number": any(abs(n.numerator) > max_number for n in working.numbers),
+        "--max-denominator": any(n.denominator > max_denominator for n in working.numbers),
     }
     if any(obstacles.values()):
         named = [obstacle for obstacle in obstacles if obstacle in outcome.stderr]
         assert outcome.returncode == 1 and not outcome.stdout and len(named) == 1 and obstacles[named[0]], context
         return named[0]
 
-    check, check_numbers = put_back(problem, rows) if with_checks else ("", [])
-    assert all(n.denominator <= max_denominator for n in check_numbers), context
-    if any(abs(n.numerator) > max_number for n in check_numbers):
+    check = write_check(working) if with_checks else NO_CHECK
+    assert all(n.denominator <= max_denominator for n in check.numbers), context
+    if any(abs(n.numerator) > max_number for n in check.numbers):
         assert outcome.returncode == 1 and not outcome.stdout, context
         assert f"the check has a number beyond {max_number};" in outcome.stderr, context
         return "--max-number in the check"
 
     assert outcome.returncode == 0 and not outcome.stderr, context
     assert not re.search(r"Answer: .*= 0 [+-]", outcome.stdout), context
-    _, shown = check_working(without_check(outcome.stdout, check), problem, lines, rows)
+    _, shown = check_working(without_check(outcome.stdout, check.text), working)
     return "+".join(f"answer with {lesson}" for lesson in +shown) or "plain answer"
 
 
