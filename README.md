@@ -231,11 +231,11 @@ enough to make all of these true of any set that's printed:
 - The other rules in NOTES.md, such as how many operations each lesson takes, how many scalings
   there's room for, where swaps fall and which unknowns are free.
 
-test/audit.py reads the printed pages, works every problem again with its own solver, and tests
-them against the rules for keys and sets above. It also copies problems from sheets into `--work`,
-and marks what `--work` does with random ones. It does all of that with `--check` too, and compares
-each check with one that it writes itself. test/readme.py runs the commands for a retest above, and
-counts the problems that other requests share.
+test/audit_sheets.py reads the printed pages, works every problem again with its own solver, and tests
+them against the rules for keys and sets above. It also copies problems from sheets into `--work`.
+test/audit_work.py marks what `--work` does with random ones. Both do that with `--check` too, and
+compare each check with one that they write themselves. test/readme.py runs the commands for a
+retest above, and counts the problems that other requests share.
 
 The claims are on `Key` in src/method.stet, `make_sheets` in src/search.stet, `sheet_code` in
 src/code.stet, the two pages in src/pages.stet, `request_for` in src/sheet_job.stet, `work_problem`
