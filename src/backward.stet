@@ -38,7 +38,8 @@ pub fn Draft.answer(self, edit rng: Rng) -> List<Equation> {
   rows
 }
 
-// Fails with an Ugliness if the numbers outgrow the limits on the way.
+// Fails with an Ugliness if the numbers outgrow the limits on the way, and with an
+// UnsuitableSource if a planned scaling doesn't come out whole.
 pub fn Draft.problem(self, answer: [Equation], edit rng: Rng) -> List<Equation> {
   var rows = copy answer
   @undo_substitution(edit rows, edit rng)

@@ -45,7 +45,7 @@ test "a draft with scalings has the planned operations, and leads back to its an
     answer = draft.answer(edit rng)
 
     // Not every plan has a source that suits it, and the search then tries another.
-    problem = draft.problem(answer, edit rng) catch :stray_fraction { continue }
+    problem = draft.problem(answer, edit rng) catch UnsuitableSource(_) { continue }
     key = method.solve(problem, roomy)
     expect Tally.of(key) == exercise.tally()
     expect key.has_contradiction() or key.rows == answer

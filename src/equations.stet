@@ -6,11 +6,12 @@ pub type Positive = Int where it >= 1, "must be at least 1"
 
 pub data Limits { max_number: Positive, max_denominator: Positive }
 
-// Why a working is discarded.
+// Why some arithmetic isn't fit for a key, whether it's in a draft, a working or a check. The
+// search then discards the problem, and --work refuses it.
 pub type Ugliness =
   | over_limit         // A number is too far from 0.
   | large_denominator  // A denominator is over its own limit.
-  | stray_fraction     // A fraction would appear that isn't a value in the answer.
+  | stray_fraction     // It needs a fraction that isn't the constant left by a division.
 
 pub data Fraction { numerator: Int, denominator: Positive = 1 }
 
@@ -125,7 +126,7 @@ pub fn Limits.admit(self, number: i128) -> Int {
   Int(number)
 }
 
-pub fn Equation.check(self, limits: Limits) {
+pub fn Equation.ensure_within(self, limits: Limits) {
   claim succeeds == is_kind(self, limits)
 
   for coefficient in @coefficients { _ = limits.admit(coefficient) }

@@ -7,11 +7,11 @@ fn solved(numerator: Int, denominator: Positive) -> Equation {
 }
 
 test "a number may reach the limit on either side, but not pass it" {
-  expect Equation([12, -12], 12).check(limits) succeeds
-  expect Equation([1, each(13, -13)], 1).check(limits) fails :over_limit
-  expect Equation([1, 1], -13).check(limits) fails :over_limit
-  expect solved(1, 4).check(limits) succeeds
-  expect solved(1, 5).check(limits) fails :large_denominator
+  expect Equation([12, -12], 12).ensure_within(limits) succeeds
+  expect Equation([1, each(13, -13)], 1).ensure_within(limits) fails :over_limit
+  expect Equation([1, 1], -13).ensure_within(limits) fails :over_limit
+  expect solved(1, 4).ensure_within(limits) succeeds
+  expect solved(1, 5).ensure_within(limits) fails :large_denominator
 }
 
 test "the least factor is the first that counting up would find" {

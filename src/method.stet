@@ -132,7 +132,7 @@ pub fn solve(problem: [Equation], limits: Limits) -> Key {
     result.problem == problem and result.limits == limits and result.check is none
   }
 
-  for equation in problem { equation.check(limits) }
+  for equation in problem { equation.ensure_within(limits) }
   var working = Working { limits, problem, steps: [], rows: problem }
   working.eliminate()
   if not working.has_contradiction() { working.substitute_back() }

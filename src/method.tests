@@ -48,7 +48,7 @@ test "the working stops at a contradiction" {
   expect worked("0 0 1; 1 1 1").outline().is_empty()
 }
 
-test "a fraction that isn't in the answer is ugly" {
+test "a fraction that isn't the constant left by a division is ugly" {
   expect worked("1 1 2; 1 3 3") fails :stray_fraction  // y = 1/2 goes into x + y.
   expect worked("2 1 4; 4 2 8") fails :stray_fraction  // x = 2 - y/2
 }

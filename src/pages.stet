@@ -19,12 +19,12 @@ const check_instruction = "Check any answer in each of the given equations."
 
 spec fn written_code(sheet: Sheet) -> Text { code_of(given_numbers(sheet.keys)).zero_pad(6) }
 
-pub fn sheet_page(sheet: Sheet, number: Int, seed: Int, asks_for_checks: Bool = false) -> Text {
-  claim result.starts_with("Sheet {number} of set {seed}, code {written_code(sheet)} ")
+pub fn sheet_page(sheet: Sheet, number: Int, set: Int, wants_checks: Bool = false) -> Text {
+  claim result.starts_with("Sheet {number} of set {set}, code {written_code(sheet)} ")
 
-  var page = "Sheet {label(sheet, number, seed)} ".pad_end(40)
+  var page = "Sheet {label(sheet, number, set)} ".pad_end(40)
   page.add("Name: {"_".repeat(26)}\n\n{instruction}\n")
-  if asks_for_checks { page.add("{check_instruction}\n") }
+  if wants_checks { page.add("{check_instruction}\n") }
   for at, key in sheet.keys {
     page.add("\nProblem {at + 1}\n\n")
     for line in aligned(key.problem) { page.add("    {line}\n") }
@@ -33,11 +33,11 @@ pub fn sheet_page(sheet: Sheet, number: Int, seed: Int, asks_for_checks: Bool = 
   page
 }
 
-pub fn key_page(sheet: Sheet, number: Int, seed: Int) -> Text {
-  claim result.starts_with("Key to sheet {number} of set {seed}, code {written_code(sheet)}:")
+pub fn key_page(sheet: Sheet, number: Int, set: Int) -> Text {
+  claim result.starts_with("Key to sheet {number} of set {set}, code {written_code(sheet)}:")
 
   total = sheet.keys.sum(key => key.steps.size)
-  var page = "Key to sheet {label(sheet, number, seed)}: {counted(total, "operation")}\n"
+  var page = "Key to sheet {label(sheet, number, set)}: {counted(total, "operation")}\n"
   for at, key in sheet.keys {
     page.add("\nProblem {at + 1} ({Lessons.of(key)})\n\n{worked_problem(key)}")
   }
@@ -61,8 +61,8 @@ fn check_section(key: Key) -> Text {
 }
 
 // This is on both pages, so that a sheet isn't marked against the key to other problems.
-fn label(sheet: Sheet, number: Int, seed: Int) -> Text {
-  "{number} of set {seed}, code {sheet_code(sheet).zero_pad(6)}"
+fn label(sheet: Sheet, number: Int, set: Int) -> Text {
+  "{number} of set {set}, code {sheet_code(sheet).zero_pad(6)}"
 }
 
 // One line of a working: why a row changes, how, and what it becomes.

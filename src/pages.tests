@@ -25,7 +25,7 @@ test "a sheet has the problems, and no hint of their lessons" {
     """
 }
 
-fn before_name(seed: Int) -> Text { sheet_page(sample_sheet(), 2, seed).cut_text("Name:").0 }
+fn before_name(set: Int) -> Text { sheet_page(sample_sheet(), 2, set).cut_text("Name:").0 }
 
 test before_name {
   2_027_010_614   => "Sheet 2 of set 2027010614, code 999713  "

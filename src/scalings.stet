@@ -8,6 +8,9 @@ const draws_per_term = 16
 // The working is to scale `row` by `factor`, and then take away `multiplier` times `source`.
 data Plan { row: Int, source: Int, factor: Positive, multiplier: Int }
 
+// What was drawn for a source doesn't suit its plans, so a factor wouldn't divide its sum.
+pub type UnsuitableSource {}
+
 fn Draft.plan_scalings(self, swapped: [Int], edit rng: Rng) -> List<Plan> {
   lessons = @exercise.lessons
   if lessons.scalings == 0 { return [] }
@@ -85,11 +88,11 @@ fn Draft.coefficient_for(
     if suits { return coefficient }
   }
 
-  fail Ugliness.stray_fraction
+  fail UnsuitableSource {}
 }
 
 fn Draft.undo_scaling(self, plan: Plan, rows: [Equation]) -> Equation {
   scaled = rows[plan.row].minus(rows[plan.source].times(-plan.multiplier, @limits), @limits)
-  if scaled.constant.numerator % plan.factor != 0 { fail Ugliness.stray_fraction }
+  if scaled.constant.numerator % plan.factor != 0 { fail UnsuitableSource {} }
   scaled.divided_by(plan.factor, @limits)
 }

@@ -11,13 +11,16 @@ import ./method { Key, is_checked_as_wanted }
 
 // Drafts start with multipliers up to this size, which gives varied problems that are easy to work.
 const usual_reach = 4
+
+// How many drafts of one problem keep to the usual reach, before the search tries others. It's
+// enough that bad luck alone seldom brings larger numbers onto a sheet.
 const usual_tries = 100
 
 pub data Request {
   exercises: List<Exercise>,  // one for each problem on a sheet
   sheets: Positive,
   limits: Limits,
-  seed: Int,
+  set: Int,  // which set to make, and so the seed of all the search's random numbers
   wants_checks: Bool = false,
   effort: Size = 50_000_000,  // roughly how much arithmetic to spend on one problem
 }
@@ -177,7 +180,7 @@ pub fn make_sheets(request: Request) -> List<Sheet> {
     fail Shortfall.too_large_to_try
   }
 
-  var rng = random.new(request.seed), seen = Set<Fingerprint>(), sheets = List<Sheet>()
+  var rng = random.new(request.set), seen = Set<Fingerprint>(), sheets = List<Sheet>()
   for _ in 0..request.sheets {
     invariant every sheet in sheets { are_seen(sheet.keys, seen) }
 
@@ -208,7 +211,7 @@ fn find(exercise: Exercise, request: Request, seen: Set<Fingerprint>, edit rng: 
   for tried in 0..allowed_tries(exercise, request.effort) {
     draft = Draft { exercise, limits, reach: reach_after(tried, seen.size, limits, edit rng) }
     problem = draft.problem(draft.answer(edit rng), edit rng) catch _ { continue }
-    if is_giveaway(problem, exercise) or seen.has(fingerprint(problem)) { continue }
+    if has_shortcut(problem, exercise) or seen.has(fingerprint(problem)) { continue }
     var key = method.solve(problem, limits) catch _ { continue }
     if request.wants_checks {
       key.add_check() catch _ { continue }
@@ -237,7 +240,7 @@ fn reach_after(tried: Size, made: Size, limits: Limits, edit rng: Rng) -> Positi
 
 // Tests for a shortcut that shows before any working, and would make one sheet easier than the
 // rest. An exercise that can't be set without a shortcut has it on every sheet.
-fn is_giveaway(problem: [Equation], exercise: Exercise) -> Bool {
+fn has_shortcut(problem: [Equation], exercise: Exercise) -> Bool {
   claim result or has_no_shortcut(problem, exercise)
   claim result or states_no_value(problem)
 

@@ -3,7 +3,7 @@ import ./samples { exercise, matrix, usual_limits }
 fn request(size: Int, problems: Text, sheets: Positive) -> Request {
   var exercises = List<Exercise>()
   for word in problems.words() { exercises.push(exercise(size, word)) }
-  Request { exercises, sheets, limits: usual_limits, seed: 1, effort: 200_000 }
+  Request { exercises, sheets, limits: usual_limits, set: 1, effort: 200_000 }
 }
 
 fn problems_of(sheets: [Sheet]) -> List<List<Equation>> {
@@ -27,9 +27,9 @@ test "a scaling, alone or with any other lesson that there's room for, fills thi
   }
 }
 
-test "a seed repeats its set, and more sheets leave the first ones alone" (seed: Int) {
-  few = problems_of(make_sheets(Request { ..request(3, "swap free", 2), seed }))
-  more = problems_of(make_sheets(Request { ..request(3, "swap free", 3), seed }))
+test "a set comes out the same again, and more sheets leave the first ones alone" (set: Int) {
+  few = problems_of(make_sheets(Request { ..request(3, "swap free", 2), set }))
+  more = problems_of(make_sheets(Request { ..request(3, "swap free", 3), set }))
   expect more[..4] == few
 }
 
@@ -48,16 +48,16 @@ test "a problem is passed over only if its check is wanted, and passes a limit" 
   expect checked.map(sheet => sheet.keys[0]) == kind
 }
 
-test "under wide limits, asking for checks changes no problem" (seed: Int) {
+test "under wide limits, asking for checks changes no problem" (set: Int) {
   limits = Limits { max_number: 1_000_000, max_denominator: 4 }
-  wanted = Request { ..request(3, "swap+fraction free contradiction scale", 2), limits, seed }
+  wanted = Request { ..request(3, "swap+fraction free contradiction scale", 2), limits, set }
   expect problems_of(make_sheets(Request { ..wanted, wants_checks: true }))
     == problems_of(make_sheets(wanted))
 }
 
-test "another seed gives another set" {
+test "another number gives another set" {
   first = request(3, "plain", 1)
-  expect problems_of(make_sheets(first)) != problems_of(make_sheets(Request { ..first, seed: 2 }))
+  expect problems_of(make_sheets(first)) != problems_of(make_sheets(Request { ..first, set: 2 }))
 }
 
 test "it finds every problem that tight limits allow, and then gives up" {
@@ -91,15 +91,15 @@ test "the largest size gives up without drafting anything" {
 }
 
 test "the usual effort tries size 368, and no larger" {
-  effort = Request { exercises: [], sheets: 1, limits: usual_limits, seed: 1 }.effort
+  effort = Request { exercises: [], sheets: 1, limits: usual_limits, set: 1 }.effort
   expect allowed_tries(exercise(368, "plain"), effort) == 1
   expect allowed_tries(exercise(369, "plain"), effort) == 0
 }
 
-test "wide limits leave answers and multipliers within 8" (seed: Int) {
+test "wide limits leave answers and multipliers within 8" (set: Int) {
   limits = Limits { max_number: 1_000_000, max_denominator: 1_000_000 }
   problems = "plain swap+fraction free contradiction scale scale+fraction"
-  wanted = Request { ..request(3, problems, 1), limits, seed }
+  wanted = Request { ..request(3, problems, 1), limits, set }
   for key in make_sheets(wanted)[0].keys {
     // A contradiction stops early, so its other rows are working and not an answer.
     for row in key.rows.filter(row => row.is_contradiction() or not key.has_contradiction()) {
@@ -116,12 +116,12 @@ test "wide limits leave answers and multipliers within 8" (seed: Int) {
   }
 }
 
-fn gives_away(lessons: Text, rows: Text) -> Bool {
+fn has_shortcut_in(lessons: Text, rows: Text) -> Bool {
   problem = matrix(rows)
-  is_giveaway(problem, exercise(problem.size, lessons))
+  has_shortcut(problem, exercise(problem.size, lessons))
 }
 
-test gives_away {
+test has_shortcut_in {
   "plain", "1 1 3; 2 4 10"                      => false
   "plain", "1 1 3; 2 0 2"                       => true   // x can be read off.
   "swap", "0 2 4; 1 1 3"                        => false  // That's the only way to force this swap.
@@ -137,10 +137,10 @@ test gives_away {
   "contradiction", "1 2 3; 1 2 7"               => true   // But they needn't be the same.
 }
 
-test "no set has a giveaway, even under limits that make them common" {
+test "no set has a shortcut, even under limits that make them common" {
   limits = Limits { max_number: 4, max_denominator: 2 }
   (size, lessons) = each((2, "plain"), (2, "contradiction"), (3, "free"), (3, "swap+swap"))
   for problem in problems_of(make_sheets(Request { ..request(size, lessons, 30), limits })) {
-    expect not is_giveaway(problem, exercise(size, lessons))
+    expect not has_shortcut(problem, exercise(size, lessons))
   }
 }

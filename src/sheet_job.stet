@@ -18,7 +18,7 @@ fn request_for(options: Options) -> Request {
     result.limits.max_number == options.max_number
       and result.limits.max_denominator == options.max_denominator
       and result.sheets == options.sheets
-      and result.seed == options.set
+      and result.set == options.set
       and result.wants_checks == options.check
       and result.exercises.size == options.problems.size
       and every i, exercise in result.exercises {
@@ -36,7 +36,7 @@ fn request_for(options: Options) -> Request {
     exercises,
     sheets: options.sheets,
     limits: options.limits(),
-    seed: options.set,
+    set: options.set,
     wants_checks: options.check,
   }
 }

@@ -198,14 +198,21 @@ spec fn is_divided(rows: [Equation], before: [Equation], row: Size, divisor: Int
     }
 }
 
-// Which kind of step this is, and the rows that it names.
-spec fn move_of(step: Step) -> (Int, Int, Int) {
+// Which kind of step this is, and the rows that it names, without its arithmetic.
+spec type Move =
+  | swap(upper: Size, lower: Size)
+  | scale(row: Size, source: Size)
+  | eliminate(row: Size, source: Size)
+  | divide(row: Size)
+  | substitute(row: Size, source: Size)
+
+spec fn move_of(step: Step) -> Move {
   match step {
-    :swap(upper, lower, _, _) => (0, upper, lower)
-    :eliminate(s) => (1, s.row, s.source)
-    :divide(row, _, _) => (2, row, row)
-    :substitute(s) => (3, s.row, s.source)
-    :scale(s) => (4, s.row, s.source)
+    :swap(upper, lower, _, _) => :swap(upper, lower)
+    :scale(s) => :scale(s.row, s.source)
+    :eliminate(s) => :eliminate(s.row, s.source)
+    :divide(row, _, _) => :divide(row)
+    :substitute(s) => :substitute(s.row, s.source)
   }
 }
 
