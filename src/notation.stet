@@ -36,44 +36,55 @@ pub fn aligned(rows: [Equation]) -> List<Text> {
 pub fn solution(problem: [Equation], rows: [Equation]) -> Text {
   proved require is_solved(rows)
 
-  var parts = List.filled_by(rows.size, unknown => "{unknown_name(unknown, rows.size)} is free")
-  for row in rows {
-    unknown = row.leading_unknown() else continue
-    is_constant_left_out = row.constant.numerator == 0 and row.unknown_count() > 1
-    var value = if is_constant_left_out { "" } else { fraction_text(row.constant) }
-    for free in unknown + 1..rows.size {
-      moved = -row.coefficients[free]  // The term crosses the equals sign.
-      if moved == 0 { continue }
-      name = unknown_name(free, rows.size)
-      value.add(
-        if value.is_empty() { first_term(moved, name) } else { " {signed_term(moved, name)}" }
-      )
+  // Solved rows come in the order of their unknowns, and a free unknown has no row.
+  var parts = List<Text>(), next_row = 0
+  for unknown in unknowns_in(problem) {
+    if rows[next_row].leading_unknown() == unknown {
+      parts.push(assignment(unknown, problem.size, value_in(rows[next_row], unknown)))
+      next_row += 1
+    } else {
+      parts.push("{unknown_name(unknown, problem.size)} is free")
     }
-
-    parts[unknown] = "{unknown_name(unknown, rows.size)} = {value}"
   }
 
-  listed(problem, parts)
+  parts.join(", ")
 }
 
 // Gives the value of each of a problem's unknowns, as in "x = 2, y = -7/3".
 pub fn assignments(problem: [Equation], values: [Fraction]) -> Text {
-  parts = List.filled_by(
-    values.size,
-    unknown => "{unknown_name(unknown, values.size)} = {fraction_text(values[unknown])}",
-  )
-
-  listed(problem, parts)
+  unknowns_in(problem)
+    .map(unknown => assignment(unknown, problem.size, fraction_text(values[unknown])))
+    .join(", ")
 }
 
-// There's a part for each column, but a column of zeros isn't one of the problem's unknowns.
-fn listed(problem: [Equation], parts: [Text]) -> Text {
-  var kept = List<Text>()
-  for unknown, text in parts {
-    if problem.any(equation => equation.coefficients[unknown] != 0) { kept.push(text) }
+// The size allows an unknown for each column, but a column of zeros isn't one of the problem's.
+fn unknowns_in(problem: [Equation]) -> List<Int> {
+  var unknowns = List<Int>()
+  for column in 0..problem.size {
+    if problem.any(equation => equation.coefficients[column] != 0) { unknowns.push(column) }
   }
 
-  kept.join(", ")
+  unknowns
+}
+
+fn assignment(unknown: Int, size: Int, value: Str) -> Text {
+  "{unknown_name(unknown, size)} = {value}"
+}
+
+// Writes what a solved row says that its unknown is, such as "3 - 2y".
+fn value_in(row: Equation, unknown: Int) -> Text {
+  size = row.coefficients.size
+  var value = ""
+  is_constant_left_out = row.constant.numerator == 0 and row.unknown_count() > 1
+  if not is_constant_left_out { add_term(edit value, number_term(row.constant)) }
+  for free in unknown + 1..size {
+    moved = -row.coefficients[free]  // The term crosses the equals sign.
+    if moved != 0 {
+      add_term(edit value, multiple_term(moved, unknown_name(free, size)))
+    }
+  }
+
+  value
 }
 
 // Writes one line of a check, such as "2(2) + (3) = 4 + 3 = 7".
@@ -81,16 +92,8 @@ pub fn with_values(equation: Equation, values: [Fraction], products: [Fraction])
   var left_side = "", sum = ""
   for unknown, coefficient in equation.coefficients {
     if coefficient == 0 { continue }
-    value = "({fraction_text(values[unknown])})"
-    product = products[unknown]
-    if left_side.is_empty() {
-      left_side = first_term(coefficient, value)
-      sum = fraction_text(product)
-    } else {
-      magnitude = Fraction { ..product, numerator: product.numerator.abs() }
-      left_side.add(" {signed_term(coefficient, value)}")
-      sum.add(" {sign_of(product.numerator)} {fraction_text(magnitude)}")
-    }
+    add_term(edit left_side, multiple_term(coefficient, "({fraction_text(values[unknown])})"))
+    add_term(edit sum, number_term(products[unknown]))
   }
 
   total = fraction_text(equation.constant)
@@ -102,45 +105,59 @@ pub fn with_values(equation: Equation, values: [Fraction], products: [Fraction])
 }
 
 // Writes a term that follows another, such as "+ 2y" or "- z".
-pub fn signed_term(coefficient: Int, name: Str) -> Text {
-  "{sign_of(coefficient)} {unsigned_term(coefficient, name)}"
+pub fn signed_term(coefficient: Int, take name: Text) -> Text {
+  term = multiple_term(coefficient, name)
+  "{term.sign} {term.body}"
 }
 
-// The sign has a column of its own, except in a row's first term.
+// One term of a sum. It's blank where a row lacks its column's unknown.
 data Term { sign: Char = ' ', body: Text = "" }
 
+fn multiple_term(coefficient: Int, take name: Text) -> Term {
+  body = if coefficient.abs() == 1 { name } else { "{coefficient.abs()}{name}" }
+  Term { sign: sign_of(coefficient), body }
+}
+
+fn number_term(number: Fraction) -> Term {
+  magnitude = Fraction { ..number, numerator: number.numerator.abs() }
+  Term { sign: sign_of(number.numerator), body: fraction_text(magnitude) }
+}
+
+fn sign_of(number: Int) -> Char {
+  if number < 0 { '-' } else { '+' }
+}
+
+// The first term of a sum takes no plus sign, and a minus sign moves up against it.
+fn Term.make_first(edit self) {
+  if @sign == '-' { @body.insert(0, "-") }
+  @sign = ' '
+}
+
+fn add_term(edit sum: Text, take term: Term) {
+  if sum.is_empty() {
+    term.make_first()
+    sum = term.body
+  } else {
+    sum.add(" {term.sign} {term.body}")
+  }
+}
+
+// Returns a term for each column.
 fn left_terms(row: Equation) -> List<Term> {
   size = row.coefficients.size
   var terms = List.filled(size, Term {})
-  first = row.leading_unknown() else {
-    terms[size - 1].body = "0"
-    return terms
-  }
-
   for unknown, coefficient in row.coefficients {
-    if coefficient == 0 { continue }
-    name = unknown_name(unknown, size)
-    terms[unknown] = if unknown > first {
-      Term { sign: sign_of(coefficient), body: unsigned_term(coefficient, name) }
-    } else {
-      Term { body: first_term(coefficient, name) }
+    if coefficient != 0 {
+      terms[unknown] = multiple_term(coefficient, unknown_name(unknown, size))
     }
   }
 
+  match row.leading_unknown() {
+    some(first) => terms[first].make_first()
+    none => terms[size - 1].body = "0"
+  }
+
   terms
-}
-
-fn first_term(coefficient: Int, name: Str) -> Text {
-  body = unsigned_term(coefficient, name)
-  if coefficient < 0 { "-{body}" } else { body }
-}
-
-fn sign_of(coefficient: Int) -> Char {
-  if coefficient < 0 { '-' } else { '+' }
-}
-
-fn unsigned_term(coefficient: Int, name: Str) -> Text {
-  if coefficient.abs() == 1 { name } else { "{coefficient.abs()}{name}" }
 }
 
 fn fraction_text(fraction: Fraction) -> Text {
