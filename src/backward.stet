@@ -1,5 +1,8 @@
 // Builds a problem from its answer, by undoing the taught method one step at a time. What it builds
 // is only a proposal, which still has to be solved and judged.
+//
+// Teachers reprint sets that they've handed out, so the same command has to go on drawing the same
+// problems. Changing the range or the order of any draw would break that.
 import random { Rng }
 import ./equations { Equation, Fraction, Limits, Positive, Ugliness, least_factor }
 import ./lessons { Exercise }
@@ -83,7 +86,7 @@ fn Draft.undo_substitution(self, edit rows: List<Equation>, edit rng: Rng) {
   undivided = rng.sample(may_lead_with_one, rank - @exercise.divided_rows())
   for source in 0..rank {
     for row in 0..source {
-      rows[row] = @plus_multiple(rows[row], rows[source], edit rng)
+      rows[row] = @undo_subtraction(rows[row], rows[source], edit rng)
     }
 
     if undivided.has(source) { continue }
@@ -111,7 +114,7 @@ fn Draft.undo_elimination(self, edit rows: List<Equation>, answer: [Equation], e
       rows[row] = if plans.first_where(plan => plan.row == row) is some(plan) {
         @undo_scaling(plan, rows)
       } else {
-        @plus_multiple(rows[row], rows[top], edit rng)
+        @undo_subtraction(rows[row], rows[top], edit rng)
       }
     }
 
@@ -125,10 +128,24 @@ fn first_mixed(top: Int, swapped: [Int]) -> Int {
   if swapped.has(top) { top + 2 } else { top + 1 }
 }
 
-fn Draft.plus_multiple(self, row: Equation, source: Equation, edit rng: Rng) -> Equation {
+// This is the main move. Where the method subtracts a multiple of a source, a draft adds it.
+fn Draft.plus_multiple(self, row: Equation, multiplier: Int, source: Equation) -> Equation {
+  require row.coefficients.size == source.coefficients.size, row.constant.is_whole()
+
+  var sum = source.times(multiplier, @limits)
+  for at, edit coefficient in sum.coefficients {
+    coefficient = @limits.admit(i128(coefficient) + row.coefficients[at])
+  }
+
+  sum.constant.numerator = @limits.admit(i128(sum.constant.numerator) + row.constant.numerator)
+  sum
+}
+
+// Undoes an elimination or a substitution that has no scaling, so any multiplier that fits will do.
+fn Draft.undo_subtraction(self, row: Equation, source: Equation, edit rng: Rng) -> Equation {
   for _ in 0..draws_per_step {
     multiplier = @multiplier_for(source, edit rng)
-    return row.minus(source.times(-multiplier, @limits), @limits) catch :over_limit { continue }
+    return @plus_multiple(row, multiplier, source) catch :over_limit { continue }
   }
 
   fail Ugliness.over_limit

@@ -1,5 +1,6 @@
 import ./lessons { Lessons, Tally }
 import ./method
+import ./samples { usual_limits }
 
 // These are so wide that no draft outgrows them.
 const roomy = Limits { max_number: 1_000_000, max_denominator: 6 }
@@ -16,6 +17,15 @@ fn every_exercise(size: Int) -> List<Exercise> {
   }
 
   exercises
+}
+
+test "a multiple is added only if both it and the sum are within the limits" {
+  draft = Draft { exercise: Exercise(2, Lessons {}), limits: usual_limits, reach: 4 }
+  source = Equation([1, -2], 5)
+  expect draft.plus_multiple(Equation([0, 3], 1), -4, source) == Equation([-4, 11], -19)
+  expect draft.plus_multiple(Equation([0, 3], -9), 5, source) fails :over_limit   // 5 * 5
+  expect draft.plus_multiple(Equation([0, 3], 1), 4, source) fails :over_limit    // 1 + 20
+  expect draft.plus_multiple(Equation([0, 13], 1), -4, source) fails :over_limit  // 13 + 8
 }
 
 test "solving a draft meets its exercise, and leads back to its answer" (seed: u32) {

@@ -28,6 +28,7 @@ fn Draft.plan_scalings(self, swapped: [Int], edit rng: Rng) -> List<Plan> {
 // The two coefficients will be in the ratio of the factor to the multiplier. If those share no
 // divisor, no smaller factor would do, and if neither is 1, neither coefficient divides the other.
 fn Draft.plan(self, row: Int, source: Int, edit rng: Rng) -> Plan {
+  // The least such pair is 2 and 3, so even a reach of 1 has to get to 3, or this would never end.
   largest = @reach + 2
   loop {
     factor = rng.between(2, largest)
@@ -48,17 +49,11 @@ fn Draft.source_for(
   edit rng: Rng,
 ) -> Equation {
   top = plans[0].source
-  var step = 1
-  for plan in plans {
-    step = @limits.admit(i128(step) * least_factor(step, plan.factor))
-  }
-
-  step = @limits.admit(i128(step) * answer[top].constant.denominator)
-
-  var source = answer[top].times(multiple_of(step, @reach, edit rng), @limits)
+  leading = multiple_of(@least_leading(plans, answer[top]), @reach, edit rng)
+  var source = answer[top].times(leading, @limits)
   for unknown in top + 1..@exercise.rank() {
     coefficient = @coefficient_for(plans, rows, unknown, answer[unknown], edit rng)
-    source = source.minus(answer[unknown].times(-coefficient, @limits), @limits)
+    source = @plus_multiple(source, coefficient, answer[unknown])
   }
 
   // With no answer to agree with, the constant can be what keeps the row from having a factor.
@@ -67,6 +62,18 @@ fn Draft.source_for(
   }
 
   source
+}
+
+// Returns the least first coefficient that a source can have. Each plan's factor has to divide it,
+// and what's left has to cancel any denominator in the answer.
+fn Draft.least_leading(self, plans: [Plan], solved: Equation) -> Int {
+  var common_multiple = 1
+  for plan in plans {
+    common_multiple =
+      @limits.admit(i128(common_multiple) * least_factor(common_multiple, plan.factor))
+  }
+
+  @limits.admit(i128(common_multiple) * solved.constant.denominator)
 }
 
 // A scaled row's coefficient has to be whole, and has to cancel any denominator in the answer.
@@ -78,8 +85,11 @@ fn Draft.coefficient_for(
   solved: Equation,
   edit rng: Rng,
 ) -> Int {
+  // Even a reach of 1 has to get to 2, since a coefficient of 1 or -1 divides any other, which at
+  // size 2 would let a student dodge the scaling.
+  largest = @reach + 1
   for _ in 0..draws_per_term {
-    coefficient = multiple_of(solved.constant.denominator, @reach + 1, edit rng)
+    coefficient = multiple_of(solved.constant.denominator, largest, edit rng)
     suits = plans.all(plan => {
       sum = rows[plan.row].coefficients[unknown] + i128(plan.multiplier) * coefficient
       sum % (plan.factor * solved.constant.denominator) == 0
@@ -92,7 +102,7 @@ fn Draft.coefficient_for(
 }
 
 fn Draft.undo_scaling(self, plan: Plan, rows: [Equation]) -> Equation {
-  scaled = rows[plan.row].minus(rows[plan.source].times(-plan.multiplier, @limits), @limits)
+  scaled = @plus_multiple(rows[plan.row], plan.multiplier, rows[plan.source])
   if scaled.constant.numerator % plan.factor != 0 { fail UnsuitableSource {} }
   scaled.divided_by(plan.factor, @limits)
 }
